@@ -1,0 +1,109 @@
+// Reads a scholar's file of numbered lines and their tags.
+//
+//     title: Genesis 9:6
+//     6a Whoever sheds
+//        tags: shed
+//
+// Tags have a row of their own, so that no character in a line's wording has a special meaning.
+import unicode
+
+pub data Line {
+  number: Text,  // A label such as 12 or 9:6a. It plays no part in the order of the lines.
+  wording: Text,
+  tags: List<Text> = [],  // Each is spelled as it was on its first use in the passage.
+}
+
+pub data Passage { title: Text?, lines: List<Line> }
+
+pub table Mistake | message: LogLine {
+  not_utf8        | "this isn't UTF-8 text"
+  unprintable     | "this has a control character, which an SVG file can't show"
+  unknown_row     | "expected a numbered line, or a row that starts with tags:, title: or #"
+  no_wording      | "expected a space and the line's wording after its number"
+  repeated_number | "an earlier line has the same number"
+  early_tags      | "tags: has to come after the numbered line that it describes"
+  second_title    | "the passage already has a title"
+}
+
+// `row` counts the rows of the file from 1.
+pub type ReadError = bad_row(row: Int, mistake: Mistake) | no_lines
+
+type Reader {
+  passage: Passage = Passage { title: none, lines: [] },
+  numbers: Set<Text> = Set(),
+  spellings: Map<Text, Text> = Map(),  // From a tag's key to its first spelling.
+}
+
+pub fn parse(input: [u8]) -> Passage {
+  var reader = Reader {}
+  for index, row in input.split('\n').list() {
+    reader.read_row(row) catch mistake { fail ReadError.bad_row(index + 1, mistake) }
+  }
+
+  if reader.passage.lines.is_empty() { fail ReadError.no_lines }
+  take reader.passage
+}
+
+fn Reader.read_row(edit self, bytes: [u8]) {
+  text = (bytes.strip_suffix("\r") else bytes).utf8() else fail Mistake.not_utf8
+  if text.chars.any(c => is_unprintable(c)) { fail Mistake.unprintable }
+
+  // Editors put byte-order marks and direction marks at the start of a row, where nobody sees them.
+  (_, row) = unicode.split_prefix_where(text, c => is_invisible(c))
+  first = row.chars.first() else return
+  if first == '#' { return }
+  if unicode.is_digit(first) { return @add_line(row) }
+
+  (keyword, some(value)) = row.cut(':') else fail Mistake.unknown_row
+  match keyword.lower_ascii() {
+    "tags" => @add_tags(value)
+    "title" => @set_title(value)
+    else => fail Mistake.unknown_row
+  }
+}
+
+fn Reader.add_line(edit self, row: Str) {
+  (number, rest) = unicode.split_prefix_where(row, c => not c.is_space())
+  wording = unicode.trim(rest)
+  if wording.is_empty() { fail Mistake.no_wording }
+  if not @numbers.add(number) { fail Mistake.repeated_number }
+  @passage.lines.push(Line { number, wording })
+}
+
+fn Reader.add_tags(edit self, list: Str) {
+  edit line = @passage.lines.last() else fail Mistake.early_tags
+  for part in unicode.split_where(list, c => is_comma(c)) {
+    tag = unicode.words(part).join(" ")
+    key = tag_key(tag)
+    if not key.is_empty() {
+      _ = line.tags.push_unique(@spellings.get_or_insert(key, tag))
+    }
+  }
+}
+
+fn Reader.set_title(edit self, value: Str) {
+  if @passage.title is not none { fail Mistake.second_title }
+  title = unicode.trim(value)
+  if not title.is_empty() { @passage.title = title }
+}
+
+// Two tags are the same if they differ only in case, in how an accent was typed, or in characters
+// that the scholar can't see.
+fn tag_key(tag: Str) -> Text {
+  var visible = ""
+  for c in tag.chars {
+    if not unicode.is_default_ignorable(c) { visible.push_char(c) }
+  }
+
+  unicode.name_key(unicode.words(visible).join(" "))
+}
+
+// The Latin comma, the Arabic one, and the two of Chinese and Japanese.
+fn is_comma(c: Char) -> Bool { c is ',' | '\u{60c}' | '\u{3001}' | '\u{ff0c}' }
+
+fn is_invisible(c: Char) -> Bool { c.is_space() or unicode.is_default_ignorable(c) }
+
+// XML can't hold these, and to drop or replace one would change the wording.
+fn is_unprintable(c: Char) -> Bool {
+  (unicode.category(c) is :control and c != '\t') or c is '\u{fffe}' | '\u{ffff}'
+}

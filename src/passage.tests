@@ -1,0 +1,52 @@
+fn tags_of(text: Str) -> List<List<Text>> { parse(text).lines.map(line => line.tags) }
+
+test "reads a title, lines and tags, and skips comments and blank rows" {
+  text = "\u{feff}# a note\r\nTitle: Genesis 9:6\r\n\r\n6a Whoever sheds\r\n  tags: shed, who\r\n6b\tblood"
+  expect parse(text) == Passage {
+    title: "Genesis 9:6",
+    lines: [
+      Line { number: "6a", wording: "Whoever sheds", tags: ["shed", "who"] },
+      Line { number: "6b", wording: "blood" },
+    ],
+  }
+}
+
+test "lines keep the file's order, whatever their numbers" {
+  expect parse("9 c\n1 a\n\u{200f}٥ b").lines.map(line => line.number) == ["9", "1", "٥"]
+}
+
+test "no character of the wording is special" {
+  wording = each("a | b ||", "tags: x", "# y", "\{פ} [ka]  <i>&amp;\tz", "e\u{301}\u{200f}")
+  expect parse("1 {wording}").lines == [Line { number: "1", wording }]
+}
+
+test "a tag is the same however it was typed, and counts once on a line" {
+  expect tags_of(
+    "1 a\ntags: Holy  Café,, holy café\n2 b\ntags: \u{200f}HOLY cafe\u{301}\ntags: cafe"
+  ) == [["Holy Café"], ["Holy Café", "cafe"]]
+  expect tags_of("1 a\ntags: ليل، نهار\n2 b\ntags: 信、美，言\n3 c\ntags:")
+    == [["ليل", "نهار"], ["信", "美", "言"], []]
+}
+
+expect parse("") fails :no_lines
+expect parse("title: Nothing\n# yet") fails :no_lines
+expect parse(['1', ' ', 0xff]) fails :bad_row(1, :not_utf8)
+expect parse("1 a\n2 b\u{1b}") fails :bad_row(2, :unprintable)
+expect parse("1 a\r2 b") fails :bad_row(1, :unprintable)
+expect parse("1 a\u{ffff}") fails :bad_row(1, :unprintable)
+expect parse("1 a\nand more") fails :bad_row(2, :unknown_row)
+expect parse("1 a\ntag: x") fails :bad_row(2, :unknown_row)
+expect parse("\n12  ") fails :bad_row(2, :no_wording)
+expect parse("1 a\n1 b") fails :bad_row(2, :repeated_number)
+expect parse("tags: x\n1 a") fails :bad_row(1, :early_tags)
+expect parse("title: a\ntitle: b") fails :bad_row(2, :second_title)
+
+test "any wording is read back exactly, or refused" (middle: Text) {
+  wording = "<{middle.replace("\n", "")}>"
+  read = parse("1 {wording}\n") catch :bad_row(1, :unprintable) {
+    expect wording.chars.any(c => Int(c) is 0..=8 | 10..=31 | 127..=159 | 0xfffe | 0xffff)
+    return
+  }
+
+  expect read.lines == [Line { number: "1", wording }]
+}

@@ -1,0 +1,7 @@
+#!/bin/sh
+# Runs the built program, $PROGRAM, in an empty folder.
+set -e
+
+printf '1 a\ntags: x\n2 b\ntags: x\n' > passage.txt
+"$PROGRAM" passage.txt | grep -q '2 lines'
+"$PROGRAM" --help | grep -q usage
