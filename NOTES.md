@@ -3,7 +3,7 @@
 ## Open questions about the spec
 - **How much more does a rare echo weigh?** The spec gives no formula. A tag on k lines is worth
   120 / (k - 1) points, rounded up, so that a reader can add up the scores by hand. Rounding makes
-  some neighbors equal from 16 lines on.
+  some neighbors equal from 13 lines on.
 - **What is a parallel arrangement?** It's taken to be two halves in the same order, A B C A′ B′ C′.
   Couplets (A A′ B B′) and three or more panels aren't searched for.
 - **Can a passage have several mirrors side by side?** Here it has one, with one center. The echoes

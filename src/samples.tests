@@ -1,0 +1,34 @@
+// Passages for the tests of other modules.
+import ./passage { Line }
+
+// Makes a line from each word of `scheme`, with a tag for each of the word's letters. A dot is a
+// line with no tags.
+pub fn lines_of(scheme: Str) -> List<Line> {
+  var lines = List<Line>()
+  for word in scheme.words() {
+    number = "{lines.size + 1}"
+    tags: List<Text> = word.chars.filter(c => c != '.').map(c => "{c}")
+    lines.push(Line { number, wording: "line {number}", tags })
+  }
+
+  lines
+}
+
+// A generated line. With so few tags, echoes often compete for a line.
+pub table Tagging | letters: Str {
+  untagged        | "."
+  a               | "a"
+  b               | "b"
+  c               | "c"
+  d               | "d"
+  e               | "e"
+  ab              | "ab"
+  cb              | "cb"
+  ade             | "ade"
+}
+
+pub type Scheme = List<Tagging> where 1 <= it.size <= 12
+
+pub fn generated_lines(scheme: Scheme) -> List<Line> {
+  lines_of(scheme.map(tagging => tagging.letters).join(" "))
+}
