@@ -53,8 +53,20 @@ pub spec fn joins(echoes: [Echo], first: Int, second: Int) -> Bool {
   any echo in echoes { echo.pair.first == first and echo.pair.second == second }
 }
 
-// Returns every echo in the passage, in order of their first lines and then their second.
+// The echoes are in order of their first lines and then their second, so no pair comes twice.
+pub spec fn in_order(echoes: [Echo]) -> Bool {
+  every j in 0..echoes.size {
+    every i in 0..j { is_before(echoes[i].pair, echoes[j].pair) }
+  }
+}
+
+spec fn is_before(a: Pair, b: Pair) -> Bool {
+  a.first < b.first or (a.first == b.first and a.second < b.second)
+}
+
+// Returns every echo in the passage.
 pub fn find(lines: [Line]) -> List<Echo> {
+  claim in_order(result)
   claim every echo in result { is_echo(lines, echo) }
   claim every first in 0..lines.size {
     every second in first + 1..lines.size {

@@ -3,7 +3,7 @@
 // Both shapes split the passage in two, and match lines of the first half with lines of the second
 // half in order. A mirror just reads its second half backward. So one search serves for both: a
 // weighted longest common subsequence of the halves, tried at every split.
-import ./echoes { Echo, Pair }
+import ./echoes { Echo, Pair, in_order }
 
 pub type Shape = mirrored | parallel
 
@@ -27,13 +27,41 @@ pub spec fn forms(shape: Shape, brackets: [Echo]) -> Bool {
 // The echoes of a passage, with their points in a table by first and second line. The table has 0
 // for two lines that don't echo.
 pub type Grid { pub readonly echoes: List<Echo>, points: List<List<Int>> }
+  claim every row in @points { row.size == @points.size }
+  claim every echo in @echoes {
+    echo.pair.first < echo.pair.second < @points.size
+      and @points[echo.pair.first][echo.pair.second] == echo.points
+  }
 
 pub fn Grid.new(line_count: Size, echoes: [Echo]) -> Grid {
+  proved require in_order(echoes)
+  proved require every echo in echoes { echo.pair.first < echo.pair.second < line_count }
   claim result.echoes == echoes
 
   var points = List.filled(line_count, List.filled(line_count, 0))
-  for echo in echoes { points[echo.pair.first][echo.pair.second] = echo.points }
+  for at, echo in echoes {
+    invariant points.size == line_count and every row in points { row.size == line_count }
+    invariant every done in echoes[..at] {
+      points[done.pair.first][done.pair.second] == done.points
+    }
+
+    points[echo.pair.first][echo.pair.second] = echo.points
+  }
+
   Grid { echoes, points }
+}
+
+pub spec fn total(brackets: [Echo]) -> Int { brackets.sum(bracket => bracket.points) }
+
+spec fn Grid.allows(self, shape: Shape, brackets: [Echo]) -> Bool {
+  forms(shape, brackets) and every bracket in brackets { @echoes.has(bracket) }
+}
+
+// No way to arrange the echoes in this shape scores more than `points`.
+pub spec fn Grid.is_unbeaten(self, shape: Shape, points: Int) -> Bool {
+  every rival: [Echo] {
+    if @allows(shape, rival) { total(rival) <= points }
+  }
 }
 
 // The two halves of a split passage. The first half's lines are the rows of the search, and the
@@ -57,17 +85,32 @@ spec fn Halves.column_of(self, line: Int) -> Int {
 pub fn Grid.best(self, shape: Shape) -> Arrangement {
   claim result.shape == shape and forms(shape, result.brackets)
   claim every bracket in result.brackets { @echoes.has(bracket) }
+  claim result.points == total(result.brackets)
+  claim @is_unbeaten(shape, result.points)
 
-  @trace(@best_split(shape))
+  halves = @best_split(shape)
+  prove @is_unbeaten(shape, @most(halves, 0, 0)) by {
+    prove every rival: [Echo] {
+      if @allows(shape, rival) { total(rival) <= @most(halves, 0, 0) }
+    } by {
+      some_split_bounds(self, shape, rival, @most(halves, 0, 0))
+    }
+  }
+
+  @trace(halves)
 }
 
 // Of the splits that score the most, returns the one nearest the middle of the passage.
 fn Grid.best_split(self, shape: Shape) -> Halves {
-  claim result.shape == shape
+  claim result.shape == shape and @is_split_by(result)
+  claim @bounds_splits(shape, @points.size, @most(result, 0, 0))
 
   line_count = @points.size
   var best = Halves { shape, rows: 0, columns: line_count }, best_points = 0
   for rows in 1..line_count {
+    invariant best.shape == shape and @is_split_by(best) and best_points == @most(best, 0, 0)
+    invariant @bounds_splits(shape, rows, best_points)
+
     halves = Halves { shape, rows, columns: line_count - rows }
     points = @scores(halves)[0][0]
     if points > best_points or (points == best_points and halves.imbalance() < best.imbalance()) {
@@ -84,15 +127,32 @@ fn Halves.imbalance(self) -> Int { (@rows - @columns).abs() }
 // Returns the most points that can be had from each row and column onward. An extra row and column
 // of zeros stand for a half that's used up.
 fn Grid.scores(self, halves: Halves) -> List<List<Int>> {
+  proved require @is_split_by(halves)
+  claim result.size == halves.rows + 1
+  claim every row in 0..=halves.rows { @is_score_row(halves, row, result[row]) }
+
   var scores = List.filled(halves.rows + 1, List<Int>())
   scores[halves.rows] = List.filled(halves.columns + 1, 0)
-  for row in reverse 0..halves.rows { scores[row] = @score_row(halves, row, scores[row + 1]) }
+  for row in reverse 0..halves.rows {
+    invariant scores.size == halves.rows + 1
+    invariant every done in row..=halves.rows { @is_score_row(halves, done, scores[done]) }
+
+    scores[row] = @score_row(halves, row, scores[row + 1])
+  }
+
   scores
 }
 
 fn Grid.score_row(self, halves: Halves, row: Size, below: [Int]) -> List<Int> {
+  proved require @is_split_by(halves) and row < halves.rows
+  proved require @is_score_row(halves, row + 1, below)
+  claim @is_score_row(halves, row, result)
+
   var scores = List.filled(halves.columns + 1, 0)
   for column in reverse 0..halves.columns {
+    invariant scores.size == halves.columns + 1
+    invariant every done in column..=halves.columns { scores[done] == @most(halves, row, done) }
+
     paired = @points[row][halves.line_at(column)] + below[column + 1]
     scores[column] = max(paired, max(below[column], scores[column + 1]))
   }
@@ -103,6 +163,8 @@ fn Grid.score_row(self, halves: Halves, row: Size, below: [Int]) -> List<Int> {
 // Reads the brackets off the scores. Where there's a choice, it takes the earliest row and then the
 // earliest column, which gives a mirror its widest brackets.
 fn Grid.trace(self, halves: Halves) -> Arrangement {
+  proved require @is_split_by(halves)
+  claim result.points == @most(halves, 0, 0) and result.points == total(result.brackets)
   claim result.shape == halves.shape and forms(halves.shape, result.brackets)
   claim every bracket in result.brackets { @echoes.has(bracket) }
 
@@ -110,6 +172,7 @@ fn Grid.trace(self, halves: Halves) -> Arrangement {
   var brackets = List<Echo>(), free_column = 0
   for row in 0..halves.rows {
     invariant 0 <= free_column <= halves.columns
+    invariant total(brackets) + @most(halves, row, free_column) == @most(halves, 0, 0)
     invariant forms(halves.shape, brackets)
     invariant every bracket in brackets {
       bracket.pair.first < row and 0 <= halves.column_of(bracket.pair.second) < free_column
@@ -133,9 +196,18 @@ fn Grid.column_for(
   target: Int,
   below: [Int],
 ) -> Size? {
-  claim if result is some(column) { start <= column < halves.columns }
+  proved require @is_split_by(halves) and row < halves.rows and start <= halves.columns
+  proved require @is_score_row(halves, row + 1, below) and target == @most(halves, row, start)
+  claim match result {
+    some(column) =>
+      start <= column < halves.columns and @cell(halves, row, column) + below[column + 1] == target
+    none => below[start] == target
+  }
 
   for column in start..halves.columns {
+    invariant below[column] <= below[start] <= target
+    invariant @most(halves, row, column) >= target or below[start] == target
+
     points = @points[row][halves.line_at(column)]
     if points > 0 and points + below[column + 1] == target { return column }
   }
@@ -145,4 +217,76 @@ fn Grid.column_for(
 
 fn Grid.echo_at(self, pair: Pair) -> Echo {
   @echoes.first_where(echo => echo.pair == pair) else panic("only an echo puts points in the grid")
+}
+
+// The rest of this file is the proof that the search misses nothing.
+
+spec fn Grid.is_split_by(self, halves: Halves) -> Bool {
+  halves.rows + halves.columns == @points.size
+}
+
+spec fn Grid.cell(self, halves: Halves, row: Int, column: Int) -> Int {
+  line = match halves.shape {
+    :mirrored => halves.rows + halves.columns - 1 - column
+    :parallel => halves.rows + column
+  }
+
+  if 0 <= row < @points.size and 0 <= line < @points[row].size { @points[row][line] } else { 0 }
+}
+
+// What the table of scores holds.
+spec fn Grid.most(self, halves: Halves, row: Int, column: Int) -> Int {
+  claim result >= 0
+  decreases halves.rows - row + halves.columns - column
+
+  if row >= halves.rows or column >= halves.columns { return 0 }
+  paired = @cell(halves, row, column) + @most(halves, row + 1, column + 1)
+  max(paired, max(@most(halves, row + 1, column), @most(halves, row, column + 1)))
+}
+
+spec fn Grid.is_score_row(self, halves: Halves, row: Int, scores: [Int]) -> Bool {
+  scores.size == halves.columns + 1
+    and every column in 0..=halves.columns { scores[column] == @most(halves, row, column) }
+}
+
+// No split with fewer than `limit` rows scores more than `points`.
+spec fn Grid.bounds_splits(self, shape: Shape, limit: Int, points: Int) -> Bool {
+  every rows in 1..min(limit, @points.size) {
+    @most(Halves { shape, rows, columns: @points.size - rows }, 0, 0) <= points
+  }
+}
+
+// Any arrangement fits the split that comes just after the first line of its last bracket.
+proof fn some_split_bounds(grid: Grid, shape: Shape, rival: [Echo], points: Int) {
+  require grid.allows(shape, rival)
+  require points >= 0 and grid.bounds_splits(shape, grid.points.size, points)
+  claim total(rival) <= points
+
+  if rival.last() is some(last) {
+    rows = last.pair.first + 1
+    halves = Halves { shape, rows, columns: grid.points.size - rows }
+    scores_bound(grid, halves, rival, 0, 0)
+  }
+}
+
+// The score at a row and column is at least that of any brackets from there onward.
+proof fn scores_bound(grid: Grid, halves: Halves, rival: [Echo], row: Int, column: Int) {
+  require grid.is_split_by(halves) and grid.allows(halves.shape, rival)
+  require every bracket in rival {
+    row <= bracket.pair.first < halves.rows
+      and column <= halves.column_of(bracket.pair.second) < halves.columns
+  }
+
+  claim total(rival) <= grid.most(halves, row, column)
+  decreases halves.rows - row + halves.columns - column
+
+  if rival.first() is some(head) {
+    if row < head.pair.first {
+      scores_bound(grid, halves, rival, row + 1, column)
+    } else if column < halves.column_of(head.pair.second) {
+      scores_bound(grid, halves, rival, row, column + 1)
+    } else {
+      scores_bound(grid, halves, rival[1..], row + 1, column + 1)
+    }
+  }
 }
