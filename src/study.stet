@@ -1,0 +1,90 @@
+// Compares the two arrangements of a passage, chooses one to draw, and keeps what it leaves out.
+import ./echoes { Echo, is_echo, joins, share_a_tag }
+import ./passage { Passage }
+import ./patterns { Arrangement, Grid, Shape, forms, total }
+
+// Everything that the sheet reports.
+pub type Study {
+  pub readonly passage: Passage,
+  pub readonly chosen: Arrangement,
+  pub readonly other: Arrangement,  // The best arrangement of the other shape.
+  pub readonly left_out: List<Echo>,
+}
+  // A bracket names the tags that both of its lines carry, and so does an echo that's left out.
+  claim every echo in @chosen.brackets { is_echo(@passage.lines, echo) }
+  claim every echo in @other.brackets { is_echo(@passage.lines, echo) }
+  claim every echo in @left_out {
+    is_echo(@passage.lines, echo) and not @chosen.brackets.has(echo)
+  }
+  claim forms(@chosen.shape, @chosen.brackets) and forms(@other.shape, @other.brackets)
+  claim @chosen.shape != @other.shape
+  claim @chosen.points == total(@chosen.brackets) and @other.points == total(@other.brackets)
+
+// Chooses the arrangement with more points, unless the scholar has asked for a shape.
+pub fn Study.new(passage: Passage, wanted: Shape?) -> Study {
+  claim result.passage == passage
+  claim match wanted {
+    some(shape) => result.chosen.shape == shape
+    none => result.chosen.points >= result.other.points
+  }
+
+  claim every best in [result.chosen, result.other] {
+    Grid.new(passage.lines.size, echoes.find(passage.lines)).is_unbeaten(best.shape, best.points)
+  }
+
+  // No echo is hidden.
+  claim every first in 0..passage.lines.size {
+    every second in first + 1..passage.lines.size {
+      if share_a_tag(passage.lines[first], passage.lines[second]) {
+        joins(result.chosen.brackets, first, second) or joins(result.left_out, first, second)
+      }
+    }
+  }
+
+  grid = Grid.new(passage.lines.size, echoes.find(passage.lines))
+  mirrored = grid.best(:mirrored)
+  parallel = grid.best(:parallel)
+  stronger: Shape = if parallel.points > mirrored.points { :parallel } else { :mirrored }
+  (chosen, other) = match wanted else stronger {
+    :mirrored => (mirrored, parallel)
+    :parallel => (parallel, mirrored)
+  }
+
+  left_out = grid.echoes.filter(echo => not chosen.brackets.has(echo))
+  Study { passage, chosen, other, left_out }
+}
+
+// Whatever "nested" is taken to mean, a reader never sees two mirrored brackets cross or touch.
+pub proof fn mirrored_brackets_never_cross(study: Study, i: Size, j: Size) {
+  require study.chosen.shape == :mirrored
+  require i != j and i < study.chosen.brackets.size and j < study.chosen.brackets.size
+
+  spec a = study.chosen.brackets[i].pair
+  spec b = study.chosen.brackets[j].pair
+  claim not (a.first <= b.first <= a.second <= b.second)
+}
+
+pub type Verdict =
+  | no_echoes
+  | single_echo  // One bracket is both mirrored and parallel, so it's evidence for neither.
+  | tie
+  | stronger(Shape)
+
+pub fn Study.verdict(self) -> Verdict {
+  if @chosen.points > @other.points { return :stronger(@chosen.shape) }
+  if @other.points > @chosen.points { return :stronger(@other.shape) }
+  match max(@chosen.brackets.size, @other.brackets.size) {
+    0 => :no_echoes
+    1 => :single_echo
+    else => :tie
+  }
+}
+
+pub fn Study.echo_count(self) -> Int { @chosen.brackets.size + @left_out.size }
+
+pub fn Study.all_points(self) -> Int { @chosen.points + @left_out.sum(echo => echo.points) }
+
+// The tags that only one line carries. They echo nothing, and may be misspelled.
+pub fn Study.lone_tags(self) -> List<Text> {
+  echoes.count_tags(@passage.lines).filter_map((tag, count) => if count == 1 { tag } else { none })
+}
