@@ -1,18 +1,32 @@
-// The command: reads a tagged passage, and says how many lines it has.
+// The command: reads a tagged passage, and prints or saves its study sheet.
 import cli
 import io
 import ./passage
+import ./patterns { Shape }
+import ./sheet
+import ./study { Study }
 
-// Reads a tagged passage.
+// Finds the echoes between a passage's tagged lines, and draws them as an SVG study sheet.
 data Options {
   file: cli.FileOrDash?,  // the tagged passage (default: standard input)
+  out: cli.File?,         // save the sheet here (default: print it)
+  pattern: Shape?,        // draw this pattern, even if the other is stronger
 }
 
-Options is cli.Cli { file as "FILE" }
+Options is cli.Cli {
+  file as "FILE", out as "-o --out FILE", pattern as "--pattern"
+}
 
 fn run(options: Options) {
+  if options.file?.path() is some(source)
+      and options.out is some(out)
+      and io.is_same_file(source, out.path()) {
+    fail cli.invalid("chiasm", "--out would overwrite the passage")
+  }
+
   input = io.reader_or_stdin(options.file?.path()).read_all()
-  Console.print(passage.parse(input).lines.size.with_noun("line", "lines"))
+  svg = sheet.draw(Study.new(passage.parse(input), options.pattern)).svg()
+  io.save_or_print(options.out?.path(), add => add(svg))
 }
 
 fn main() -> u8 {
@@ -22,6 +36,7 @@ fn main() -> u8 {
       passage.ReadError(:bad_row(row, mistake)) =>
         io.report(1, "chiasm: row {row}: {mistake.message}")
       passage.ReadError(:no_lines) => io.report(1, "chiasm: the passage has no numbered lines")
+      cli.Error(usage) => cli.report(usage)
       io.Error(reason) => io.report(2, "chiasm: {reason}")
     }
   }

@@ -1,5 +1,5 @@
 // These tests run the real main on a simulated machine.
-import server/scenarios { CommandResult, run_command }
+import server/scenarios { CommandResult, check_all_or_nothing, read_file, run_command }
 
 const sabbath = """
   1 The sabbath was made
@@ -18,7 +18,7 @@ fn with_tool(scene: fn()) {
 
 test "reads a file or standard input" with scenarios {
   with_tool(() => {
-    expect run_command("in") == CommandResult { stdout: "4 lines\n" }
+    expect run_command("in").stdout.contains(">and not man</text>")
     expect run_command("", input: sabbath) == run_command("in")
     expect run_command("-", input: sabbath) == run_command("in")
   })
@@ -36,4 +36,31 @@ test "a mistake in the passage exits with 1, and a missing file with 2" with sce
     expect run_command("x")
       == CommandResult { exit_code: 2, stderr: "chiasm: \"x\": no such file or folder\n" }
   })
+}
+
+test "saves the sheet that it would print" with scenarios {
+  with_tool(() => {
+    expect run_command("in -o out.svg") == CommandResult {}
+    expect read_file("out.svg") == run_command("in").stdout
+  })
+}
+
+test "a bad passage leaves an earlier sheet alone" with scenarios {
+  with_tool(() => {
+    expect run_command("in -o out.svg").exit_code == 0
+    expect run_command("-o out.svg", input: "oops").exit_code == 1
+    expect read_file("out.svg") == run_command("in").stdout
+  })
+}
+
+test "the sheet can't replace the passage" with scenarios {
+  with_tool(() => {
+    refusal = run_command("in -o ./in")
+    expect refusal.exit_code == 2 and refusal.stderr.contains("would overwrite the passage")
+    expect read_file("in") == sabbath
+  })
+}
+
+test "whatever fails, the sheet is saved whole or not at all" with scenarios {
+  with_tool(() => check_all_or_nothing("in -o out.svg"))
 }

@@ -3,5 +3,5 @@
 set -e
 
 printf '1 a\ntags: x\n2 b\ntags: x\n' > passage.txt
-"$PROGRAM" passage.txt | grep -q '2 lines'
+"$PROGRAM" passage.txt | grep -q '<svg'
 "$PROGRAM" --help | grep -q usage

@@ -1,0 +1,77 @@
+// A picture as a list of marks, and how it's written as SVG. Distances are in pixels.
+import markup
+import ./typeset
+
+pub data Point { x: Int, y: Int }
+
+pub const ink = "#26221c"
+pub const gray = "#6b655a"
+pub const hairline = "#ddd7ca"
+const paper = "#fffdf8"
+
+const serif = "Georgia, 'Times New Roman', 'Liberation Serif', serif"
+const sans = "Helvetica, Arial, 'Liberation Sans', sans-serif"
+
+// What a piece of text is for. Its name is its class in the SVG. `leading` is the height of a row.
+pub table Style | size: Int | leading: Int | weight: Int | family: Str {
+  title         | 26        | 34           | 400         | serif
+  wording       | 18        | 26           | 400         | serif
+  number        | 12        | 16           | 400         | sans
+}
+
+pub fn Style.width(self, text: Str) -> Int { typeset.width(text, @size) }
+
+pub fn Style.wrap(self, text: Str, max_width: Int) -> List<Text> {
+  typeset.wrap(text, @size, max_width)
+}
+
+// Which part of a caption is at its point.
+pub type Align = start | middle | end
+
+// One row of text. `at.y` is the middle of the row.
+pub data Caption { style: Style, at: Point, text: Text, color: Text = ink, align: Align = :start }
+
+pub data Stroke { class: Text, points: List<Point>, color: Text, thickness: Int = 1 }
+
+pub type Mark = caption(Caption) | stroke(Stroke)
+
+// Later marks are drawn over earlier ones.
+pub data Drawing { title: Text, width: Int, height: Int, marks: List<Mark> }
+
+pub fn Drawing.svg(self) -> Text {
+  elements: List<Html> = @marks.map(mark => @element(mark))
+  document: Html = """
+    <svg xmlns="http://www.w3.org/2000/svg" width="{@width}" height="{@height}" viewBox="0 0 {@width} {@height}">
+    <title>{@title}</title>
+    <rect width="{@width}" height="{@height}" fill="{paper}"/>
+    {elements}</svg>
+
+    """
+  document.xml()
+}
+
+fn Drawing.element(self, mark: Mark) -> Html {
+  match mark {
+    :caption(caption) => @caption_element(caption)
+    :stroke(stroke) => @stroke_element(stroke)
+  }
+}
+
+fn Drawing.caption_element(self, caption: Caption) -> Html {
+  Caption { style, at, text, color, align } = caption
+  baseline = at.y + style.size / 3
+  """
+    <text class="{style.name}" x="{at.x}" y="{baseline}" text-anchor="{align.name}" font-family="{style.family}" font-size="{style.size}" font-weight="{style.weight}" fill="{color}" xml:space="preserve">{text}</text>
+
+    """
+}
+
+fn Drawing.stroke_element(self, stroke: Stroke) -> Html {
+  points = stroke.points.map(point => @coordinates(point)).join(" ")
+  """
+    <polyline class="{stroke.class}" points="{points}" fill="none" stroke="{stroke.color}" stroke-width="{stroke.thickness}" stroke-linejoin="round"/>
+
+    """
+}
+
+fn Drawing.coordinates(self, point: Point) -> Text { "{point.x},{point.y}" }
