@@ -1,5 +1,7 @@
 // Passages for the tests of other modules.
-import ./passage { Line }
+import ./passage { Line, Passage }
+import ./patterns { Shape }
+import ./study { Study }
 
 // Makes a line from each word of `scheme`, with a tag for each of the word's letters. A dot is a
 // line with no tags.
@@ -12,6 +14,10 @@ pub fn lines_of(scheme: Str) -> List<Line> {
   }
 
   lines
+}
+
+pub fn study_of(scheme: Str, wanted: Shape? = none) -> Study {
+  Study.new(Passage { title: none, lines: lines_of(scheme) }, wanted)
 }
 
 // A generated line. With so few tags, echoes often compete for a line.

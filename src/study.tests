@@ -1,8 +1,4 @@
-import ./samples { lines_of }
-
-fn study_of(scheme: Str, wanted: Shape? = none) -> Study {
-  Study.new(Passage { title: none, lines: lines_of(scheme) }, wanted)
-}
+import ./samples { study_of }
 
 expect study_of("a b c b a").verdict() == :stronger(:mirrored)
 expect study_of("a b c a b").verdict() == :stronger(:parallel)
