@@ -17,6 +17,9 @@ pub table Style | size: Int | leading: Int | weight: Int | family: Str {
   title         | 26        | 34           | 400         | serif
   wording       | 18        | 26           | 400         | serif
   number        | 12        | 16           | 400         | sans
+  tag           | 13        | 15           | 400         | sans
+  letter        | 13        | 16           | 700         | sans
+  landmark      | 12        | 16           | 700         | sans
 }
 
 pub fn Style.width(self, text: Str) -> Int { typeset.width(text, @size) }
@@ -33,7 +36,10 @@ pub data Caption { style: Style, at: Point, text: Text, color: Text = ink, align
 
 pub data Stroke { class: Text, points: List<Point>, color: Text, thickness: Int = 1 }
 
-pub type Mark = caption(Caption) | stroke(Stroke)
+// A filled rectangle. `corner` is at its top, on the side where lines start.
+pub data Panel { class: Text, corner: Point, width: Int, height: Int, color: Text }
+
+pub type Mark = caption(Caption) | stroke(Stroke) | panel(Panel)
 
 // Later marks are drawn over earlier ones.
 pub data Drawing { title: Text, width: Int, height: Int, marks: List<Mark> }
@@ -54,6 +60,7 @@ fn Drawing.element(self, mark: Mark) -> Html {
   match mark {
     :caption(caption) => @caption_element(caption)
     :stroke(stroke) => @stroke_element(stroke)
+    :panel(panel) => @panel_element(panel)
   }
 }
 
@@ -70,6 +77,14 @@ fn Drawing.stroke_element(self, stroke: Stroke) -> Html {
   points = stroke.points.map(point => @coordinates(point)).join(" ")
   """
     <polyline class="{stroke.class}" points="{points}" fill="none" stroke="{stroke.color}" stroke-width="{stroke.thickness}" stroke-linejoin="round"/>
+
+    """
+}
+
+fn Drawing.panel_element(self, panel: Panel) -> Html {
+  Panel { class, corner, width, height, color } = panel
+  """
+    <rect class="{class}" x="{corner.x}" y="{corner.y}" width="{width}" height="{height}" rx="4" fill="{color}"/>
 
     """
 }

@@ -1,31 +1,93 @@
-// Draws the passage itself.
-import ./drawing { Caption, Mark, Point, Style, gray }
+// Draws the passage itself. Across the sheet, a line has its number, its bracket with the tags on
+// the bracket's arm, its letter and its wording.
+import ./drawing { Caption, Mark, Panel, Point, Stroke, Style, gray }
+import ./echoes { Echo }
+import ./outline { End, Place, Turn }
 import ./study { Study }
 
+const indent = 30
 const max_wording_width = 620
-const line_gap = 12
+const max_tags_width = 150
+const min_tags_width = 48  // The center's label goes in the same column.
+const gap = 10
+const turn_height = 32
 
-// Where the figure's columns are, across the sheet.
-pub type Plan { numbers_end: Int, wording_start: Int, pub readonly end: Int }
+const bracket_colors: List<Text> = [
+  "#1f5f8b", "#a8431f", "#2c7048", "#74449a", "#a02c5a", "#1b6f73",
+]
+
+const center_color = "#86610d"
+const center_fill = "#f9edc8"
+
+// Where the figure's columns are across the sheet, for a line that isn't indented.
+pub type Plan {
+  places: List<Place>,
+  numbers_end: Int,
+  spine_step: Int,
+  tags_start: Int,
+  letter_start: Int,
+  letter_width: Int,
+  wording_start: Int,
+  pub readonly end: Int,
+}
 
 pub fn Plan.new(study: Study, start: Int) -> Plan {
   lines = study.passage.lines
+  brackets = study.chosen.brackets
+  places = outline.places(study.chosen, lines.size)
   numbers_end = start + widest(:number, lines.map(line => line.number))
-  wording_start = numbers_end + 16
-  end = wording_start + widest(:wording, lines.flat_map(line => wording_rows(line.wording)))
-  Plan { numbers_end, wording_start, end }
+
+  // A mirror's spines step in with its lines. A parallel's overlap, so they all stay clear of the
+  // tags.
+  (spine_step, spines_width) = match study.chosen.shape {
+    :mirrored => (indent, 0)
+    :parallel => (12, 12 * brackets.size)
+  }
+
+  tags_start = numbers_end + 3 * gap + spines_width
+  tags_width = widest(:tag, brackets.flat_map(bracket => tag_rows(bracket)))
+  letter_start = tags_start + max(tags_width, min_tags_width) + gap
+  letter_width = widest(:letter, places.filter_map(place => place.end?.letter())) + gap
+  wording_start = if brackets.is_empty() { tags_start } else { letter_start + letter_width + gap }
+
+  var end = wording_start
+  for at, line in lines {
+    width = widest(:wording, wording_rows(line.wording))
+    end = max(end, wording_start + places[at].depth * indent + width + gap)
+  }
+
+  Plan {
+    places,
+    numbers_end,
+    spine_step,
+    tags_start,
+    letter_start,
+    letter_width,
+    wording_start,
+    end,
+  }
 }
 
 fn widest(style: Style, texts: [Text]) -> Int { texts.map(text => style.width(text)).max() else 0 }
 
 fn wording_rows(wording: Str) -> List<Text> { Style.wording.wrap(wording, max_wording_width) }
 
+fn tag_rows(bracket: Echo) -> List<Text> { Style.tag.wrap(bracket.tags.join(", "), max_tags_width) }
+
+fn bracket_color(index: Size) -> Text { bracket_colors[index % bracket_colors.size] }
+
+// Where a line is down the sheet. `y` is the middle of its first row, where its bracket meets it.
+data Band { top: Int, y: Int, bottom: Int }
+
 // Adds the figure's marks from `top` down, and returns where it ends.
 pub fn Plan.draw(self, study: Study, top: Int, edit marks: List<Mark>) -> Int {
-  leading = Style.wording.leading
-  var y = top
-  for line in study.passage.lines {
-    number_at = Point { x: @numbers_end, y: y + leading / 2 }
+  turn = outline.turn(study.chosen)
+  bands = @bands(study, turn, top)
+  if turn is some(place) { @draw_turn(study, place, bands, edit marks) }
+  for index, bracket in study.chosen.brackets { @draw_bracket(index, bracket, bands, edit marks) }
+  for at, line in study.passage.lines {
+    y = bands[at].y
+    number_at = Point { x: @numbers_end, y }
     marks.push(:caption(Caption {
       style: :number,
       at: number_at,
@@ -34,14 +96,99 @@ pub fn Plan.draw(self, study: Study, top: Int, edit marks: List<Mark>) -> Int {
       align: :end,
     }))
 
-    for text in wording_rows(line.wording) {
-      at = Point { x: @wording_start, y: y + leading / 2 }
-      marks.push(:caption(Caption { style: :wording, at, text }))
-      y += leading
+    x = @wording_start + @places[at].depth * indent
+    for row, text in wording_rows(line.wording) {
+      row_at = Point { x, y: y + row * Style.wording.leading }
+      marks.push(:caption(Caption { style: :wording, at: row_at, text }))
     }
-
-    y += line_gap
   }
 
-  y
+  bands.last()?.bottom else top
+}
+
+fn Plan.bands(self, study: Study, turn: Turn?, start: Int) -> List<Band> {
+  half_height = (Style.wording.leading + gap) / 2
+  var bands = List<Band>(), top = start
+  for at, line in study.passage.lines {
+    if turn == :above(at) { top += turn_height }
+
+    // Tags stack up above the arm, and push the line down if there are many.
+    tag_count = @places[at].end.map(end => tag_rows(study.chosen.brackets[end.index]).size) else 0
+    y = top + max(half_height, tag_count * Style.tag.leading + 8)
+    bottom = y + (wording_rows(line.wording).size - 1) * Style.wording.leading + half_height
+    bands.push(Band { top, y, bottom })
+    top = bottom
+  }
+
+  bands
+}
+
+fn Plan.draw_bracket(self, index: Size, bracket: Echo, bands: [Band], edit marks: List<Mark>) {
+  spine = @numbers_end + 2 * gap + index * @spine_step
+  tip = @letter_start + index * indent
+  top = bands[bracket.pair.first].y
+  bottom = bands[bracket.pair.second].y
+  points: List<Point> = [
+    Point { x: tip, y: top },
+    Point { x: spine, y: top },
+    Point { x: spine, y: bottom },
+    Point { x: tip, y: bottom },
+  ]
+
+  // A bracket that rests on common tags is drawn thinner.
+  thickness = (1 + 2 * bracket.points / echoes.full_points).clamp(1, 3)
+  marks.push(:stroke(Stroke { class: "bracket", points, color: bracket_color(index), thickness }))
+  @draw_end(End { index, is_answer: false }, bracket, top, edit marks)
+  @draw_end(End { index, is_answer: true }, bracket, bottom, edit marks)
+}
+
+// Draws the tags and the letter on one arm of a bracket.
+fn Plan.draw_end(self, end: End, bracket: Echo, y: Int, edit marks: List<Mark>) {
+  color = bracket_color(end.index)
+  shift = end.index * indent
+  rows = tag_rows(bracket)
+  for row, text in rows {
+    at = Point { x: @tags_start + shift, y: y - 10 - (rows.size - 1 - row) * Style.tag.leading }
+    marks.push(:caption(Caption { style: :tag, at, text, color }))
+  }
+
+  corner = Point { x: @letter_start + shift, y: y - 11 }
+  marks.push(:panel(Panel { class: "badge", corner, width: @letter_width, height: 22, color }))
+  at = Point { x: corner.x + @letter_width / 2, y }
+  marks.push(:caption(Caption {
+    style: :letter,
+    at,
+    text: end.letter(),
+    color: "#fff",
+    align: :middle,
+  }))
+}
+
+// Shades the lines at the center, or rules off the place where the passage turns between two lines.
+fn Plan.draw_turn(self, study: Study, turn: Turn, bands: [Band], edit marks: List<Mark>) {
+  (class, text) = match study.chosen.shape {
+    :mirrored => ("center", "center")
+    :parallel => ("second-half", "second half")
+  }
+
+  (line, top, bottom, y) = match turn {
+    :lines(first, last) => (first, bands[first].top, bands[last].bottom, bands[first].y)
+    :above(below) => {
+      edge = bands[below].top
+      (below, edge - turn_height + 4, edge - 4, edge - turn_height / 2)
+    }
+  }
+
+  x = @tags_start + @places[line].depth * indent
+  corner = Point { x, y: top }
+  marks.push(:panel(Panel {
+    class,
+    corner,
+    width: @end - x,
+    height: bottom - top,
+    color: center_fill,
+  }))
+
+  at = Point { x: x + gap, y }
+  marks.push(:caption(Caption { style: :landmark, at, text, color: center_color }))
 }

@@ -1,5 +1,7 @@
+import ./drawing { Panel }
 import ./passage { Line, Passage }
 import ./patterns { Shape }
+import ./samples { Scheme, generated_lines, lines_of }
 
 fn sheet_of(lines: [Line], wanted: Shape? = none) -> Drawing {
   draw(Study.new(Passage { title: none, lines }, wanted))
@@ -33,4 +35,69 @@ test "the wording goes down the sheet unchanged and in order" (wordings: List<Te
 test "markup in the wording is shown as text" {
   svg = sheet_of([Line { number: "1", wording: "<script>a &  b" }]).svg()
   expect svg.contains(">&lt;script&gt;a &amp;  b</text>")
+}
+
+fn Drawing.brackets(self) -> List<Stroke> {
+  @marks.filter_map(mark => if mark is :stroke(stroke) and stroke.class == "bracket" {
+    stroke
+  } else {
+    none
+  })
+}
+
+fn Drawing.panels(self, class: Str) -> List<Panel> {
+  @marks.filter_map(mark => if mark is :panel(panel) and panel.class == class {
+    panel
+  } else {
+    none
+  })
+}
+
+// The position of the line whose number is level with `y`.
+fn Drawing.line_at(self, y: Int) -> Int {
+  @captions(:number).find_where(number => number.at.y == y) else panic("a mark points at no line")
+}
+
+test "each arm of a bracket names the tags that both of its lines carry" (
+  scheme: Scheme,
+  shape: Shape,
+) {
+  lines = generated_lines(scheme)
+  sheet = sheet_of(lines, shape)
+  expect sheet.brackets().size
+    == Study.new(Passage { title: none, lines }, shape).chosen.brackets.size
+  for bracket in sheet.brackets() {
+    [top, _, _, bottom] = bracket.points else panic("a bracket has four corners")
+    shared =
+      lines[sheet.line_at(top.y)].tags.filter(tag => lines[sheet.line_at(bottom.y)].tags.has(tag))
+    for arm in [top, bottom] {
+      labels = sheet.captions(:tag).filter(label => arm.y - 20 < label.at.y < arm.y)
+      expect labels.map(label => label.text) == [shared.join(", ")] and not shared.is_empty()
+    }
+  }
+}
+
+test "each mirrored bracket is drawn inside the one before" (scheme: Scheme) {
+  brackets = sheet_of(generated_lines(scheme), :mirrored).brackets()
+  for at in 1..brackets.size {
+    outer = brackets[at - 1].points
+    for point in brackets[at].points {
+      expect point.x > outer[1].x and outer[1].y < point.y < outer[2].y
+    }
+  }
+}
+
+test "lines step in to a shaded center, and out again" {
+  sheet = sheet_of(lines_of("a b . b a"))
+  rows = sheet.captions(:wording)
+  expect rows.map(row => row.at.x - rows[0].at.x) == [0, 30, 60, 30, 0]
+  [center] = sheet.panels("center") else panic("a mirror has one center")
+  shaded = rows.filter(row => center.corner.y < row.at.y < center.corner.y + center.height)
+  expect shaded.map(row => row.text) == ["line 3"]
+}
+
+test "only a mirror is given a center" {
+  expect sheet_of(lines_of("a b b a")).texts(:landmark) == ["center"]
+  expect sheet_of(lines_of("a b a b")).texts(:landmark) == ["second half"]
+  expect sheet_of(lines_of("a b")).texts(:landmark).is_empty()
 }
