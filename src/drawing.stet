@@ -20,6 +20,10 @@ pub table Style | size: Int | leading: Int | weight: Int | family: Str {
   tag           | 13        | 15           | 400         | sans
   letter        | 13        | 16           | 700         | sans
   landmark      | 12        | 16           | 700         | sans
+  heading       | 15        | 26           | 700         | sans
+  note          | 13        | 19           | 400         | sans
+  listed_tags   | 13        | 19           | 400         | sans
+  listed_lines  | 13        | 19           | 400         | sans
 }
 
 pub fn Style.width(self, text: Str) -> Int { typeset.width(text, @size) }

@@ -1,10 +1,18 @@
-// Lays out the study sheet from top to bottom.
-import ./drawing { Caption, Drawing, Mark, Point, Stroke, Style, gray, hairline, ink }
+// Lays out the study sheet from top to bottom: the verdict, the figure, and the lists of echoes.
+import ./drawing { Caption, Drawing, Mark, Panel, Point, Stroke, Style, gray, hairline, ink }
+import ./echoes { Echo, full_points }
 import ./figure
+import ./passage { Line }
+import ./patterns { Arrangement }
 import ./study { Study }
 
 const margin = 40
 const min_content_width = 680
+const column_gap = 20
+const bar_start = 70
+const bar_width = 300
+const points_width = 110
+const tags_width = 200
 
 // The part of the sheet that's been filled so far, which ends at `y`.
 type Page { content_width: Int, y: Int = margin, marks: List<Mark> = [] }
@@ -14,8 +22,11 @@ pub fn draw(study: Study) -> Drawing {
   plan = figure.Plan.new(study, margin)
   var page = Page { content_width: max(plan.end - margin, min_content_width) }
   page.add_paragraph(:title, title, ink)
+  page.add_comparison(study)
   page.add_rule()
   page.y = plan.draw(study, page.y, edit page.marks)
+  page.add_rule()
+  page.add_lists(study)
   Drawing {
     title,
     width: page.content_width + 2 * margin,
@@ -24,12 +35,112 @@ pub fn draw(study: Study) -> Drawing {
   }
 }
 
-fn Page.add_paragraph(edit self, style: Style, text: Str, color: Str) {
-  for row in style.wrap(text, @content_width) {
-    at = Point { x: margin, y: @y + style.leading / 2 }
-    @marks.push(:caption(Caption { style, at, text: row, color }))
-    @y += style.leading
+fn headline(study: Study) -> Text {
+  drawn = study.chosen.shape
+  match study.verdict() {
+    :no_echoes => "No pattern: no two lines share a tag."
+    :single_echo => "No pattern: no arrangement scores more than a single echo."
+    :tie => "The two patterns tie. The {drawn.name} one is drawn."
+    :stronger(shape) if shape == drawn => "The {shape.name} pattern is stronger, and is drawn."
+    :stronger(shape) =>
+      "The {shape.name} pattern is stronger. The {drawn.name} one is drawn by request."
   }
+}
+
+// Each bar is measured against all the echoes, so that a narrow or a thin win looks like one.
+fn Page.add_comparison(edit self, study: Study) {
+  @add_paragraph(:heading, headline(study), ink)
+  if study.echo_count() == 0 { return }
+
+  @y += 4
+  @add_bar(study, study.chosen, ink)
+  @add_bar(study, study.other, "#a39b8b")
+}
+
+fn Page.add_bar(edit self, study: Study, arrangement: Arrangement, color: Str) {
+  all_points = study.all_points()
+  corner = Point { x: margin + bar_start, y: @y + 4 }
+  track = Panel { class: "track", corner, width: bar_width, height: 11, color: hairline }
+  width = bar_width * arrangement.points / all_points
+  @marks.push(:panel(track))
+  @marks.push(:panel(Panel { ..track, class: "bar", width, color }))
+
+  echo_count = study.echo_count().with_noun("echo", "echoes")
+  score = "{arrangement.points} of {all_points} points, {arrangement.brackets.size} of {echo_count}"
+  _ = @add_column(:note, arrangement.shape.name, 0, bar_start, ink)
+  @y = @add_last_column(:note, score, bar_start + bar_width + 10, ink)
+}
+
+fn Page.add_lists(edit self, study: Study) {
+  lines = study.passage.lines
+  if study.echo_count() > 0 {
+    left_out = study.left_out.sorted_by(echo => -echo.points)
+    @add_list("In the {study.chosen.shape.name} pattern", study.chosen.brackets, lines)
+    @add_list("Left out of it", left_out, lines)
+    @add_list(
+      "For comparison, the best {study.other.shape.name} pattern",
+      study.other.brackets,
+      lines,
+    )
+  }
+
+  lone_tags = study.lone_tags()
+  if not lone_tags.is_empty() {
+    @add_paragraph(:heading, "Tags on only one line", ink)
+    @add_paragraph(:note, lone_tags.join(", "), ink)
+    @y += 14
+  }
+
+  scoring = "An echo is two lines that share a tag. Each shared tag earns it {full_points} points, "
+    + "divided by the number of other lines with that tag and rounded up. "
+    + "The scores measure the tagging, and not the author's intent."
+  @add_paragraph(:note, scoring, gray)
+}
+
+// Echoes with the same tags are worth the same, so they share a row.
+fn Page.add_list(edit self, heading: Str, listed: [Echo], lines: [Line]) {
+  count = if listed.is_empty() { "none" } else { listed.size.with_noun("echo", "echoes") }
+  @add_paragraph(:heading, "{heading}: {count}", ink)
+  for tags, group in listed.group_by(echo => echo.tags) {
+    points = group[0].points.with_noun("point", "points")
+      + if group.size > 1 { " each" } else { "" }
+    pairs = group.map(echo => pair_text(lines[echo.pair.first], lines[echo.pair.second]))
+    points_start = tags_width + column_gap
+    tags_end = @add_column(:listed_tags, tags.join(", "), 0, tags_width, ink)
+    points_end = @add_column(:note, points, points_start, points_width, gray)
+    pairs_end = @add_last_column(
+      :listed_lines,
+      pairs.join(",  "),
+      points_start + points_width + column_gap,
+      ink,
+    )
+    @y = max(tags_end, max(points_end, pairs_end))
+  }
+
+  @y += 14
+}
+
+// The spaces are no-break ones, to keep a pair on one row.
+fn pair_text(first: Line, second: Line) -> Text { "{first.number}\u{a0}&\u{a0}{second.number}" }
+
+// Wraps `text` into a column that starts `offset` from the margin, and returns where it ends.
+fn Page.add_column(edit self, style: Style, text: Str, offset: Int, width: Int, color: Str) -> Int {
+  var y = @y
+  for row in style.wrap(text, width) {
+    at = Point { x: margin + offset, y: y + style.leading / 2 }
+    @marks.push(:caption(Caption { style, at, text: row, color }))
+    y += style.leading
+  }
+
+  y
+}
+
+fn Page.add_last_column(edit self, style: Style, text: Str, offset: Int, color: Str) -> Int {
+  @add_column(style, text, offset, @content_width - offset, color)
+}
+
+fn Page.add_paragraph(edit self, style: Style, text: Str, color: Str) {
+  @y = @add_last_column(style, text, 0, color)
 }
 
 fn Page.add_rule(edit self) {

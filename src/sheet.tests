@@ -1,5 +1,4 @@
-import ./drawing { Panel }
-import ./passage { Line, Passage }
+import ./passage { Passage }
 import ./patterns { Shape }
 import ./samples { Scheme, generated_lines, lines_of }
 
@@ -100,4 +99,70 @@ test "only a mirror is given a center" {
   expect sheet_of(lines_of("a b b a")).texts(:landmark) == ["center"]
   expect sheet_of(lines_of("a b a b")).texts(:landmark) == ["second half"]
   expect sheet_of(lines_of("a b")).texts(:landmark).is_empty()
+}
+
+fn headline_of(scheme: Str, wanted: Shape? = none) -> Text {
+  sheet_of(lines_of(scheme), wanted).texts(:heading)[0]
+}
+
+expect headline_of("a b b a") == "The mirrored pattern is stronger, and is drawn."
+expect headline_of("a b a b") == "The parallel pattern is stronger, and is drawn."
+
+expect headline_of("a b a b", :mirrored)
+  == "The parallel pattern is stronger. The mirrored one is drawn by request."
+
+expect headline_of("a a a a") == "The two patterns tie. The mirrored one is drawn."
+expect headline_of("a b a") == "No pattern: no arrangement scores more than a single echo."
+expect headline_of("a b") == "No pattern: no two lines share a tag."
+
+test "both scores are shown against all the echoes" {
+  sheet = sheet_of(lines_of("a b cx d c b a x"))
+  expect sheet.texts(:note)[..4] == [
+    "mirrored",
+    "360 of 480 points, 3 of 4 echoes",
+    "parallel",
+    "240 of 480 points, 2 of 4 echoes",
+  ]
+  expect sheet.panels("bar").map(bar => bar.width) == [225, 150]
+  expect sheet.texts(:heading)[1..] == [
+    "In the mirrored pattern: 3 echoes",
+    "Left out of it: 1 echo",
+    "For comparison, the best parallel pattern: 2 echoes",
+    "Tags on only one line",
+  ]
+}
+
+// Reads the list of left-out echoes off the sheet, as texts such as "1&4 a, b".
+fn Drawing.left_out(self) -> List<Text> {
+  var entries = List<Text>(), is_in_list = false, tags = ""
+  for mark in @marks {
+    :caption(Caption { style, text, .. }) = mark else continue
+    if style is :heading { is_in_list = text.starts_with("Left out") }
+    if style is :listed_tags { tags = text }
+    if style is :listed_lines and is_in_list {
+      for pair in text.replace("\u{a0}", "").replace(",", "").words() {
+        entries.push("{pair} {tags}")
+      }
+    }
+  }
+
+  entries
+}
+
+test "every echo without a bracket is listed once, with its tags" (scheme: Scheme, shape: Shape) {
+  lines = generated_lines(scheme)
+  sheet = sheet_of(lines, shape)
+  bracketed = sheet.brackets()
+    .map(bracket => (sheet.line_at(bracket.points[0].y), sheet.line_at(bracket.points[3].y)))
+  var expected = List<Text>()
+  for first in 0..lines.size {
+    for second in first + 1..lines.size {
+      shared = lines[first].tags.filter(tag => lines[second].tags.has(tag))
+      if not shared.is_empty() and not bracketed.has((first, second)) {
+        expected.push("{first + 1}&{second + 1} {shared.join(", ")}")
+      }
+    }
+  }
+
+  expect sheet.left_out().sorted() == expected.sorted()
 }
