@@ -17,6 +17,7 @@ pub table Style | size: Int | leading: Int | weight: Int | family: Str {
   title         | 26        | 34           | 400         | serif
   wording       | 18        | 26           | 400         | serif
   number        | 12        | 16           | 400         | sans
+  arc_end       | 12        | 16           | 400         | sans
   tag           | 13        | 15           | 400         | sans
   letter        | 13        | 16           | 700         | sans
   landmark      | 12        | 16           | 700         | sans
@@ -43,7 +44,11 @@ pub data Stroke { class: Text, points: List<Point>, color: Text, thickness: Int 
 // A filled rectangle. `corner` is at its top, on the side where lines start.
 pub data Panel { class: Text, corner: Point, width: Int, height: Int, color: Text }
 
-pub type Mark = caption(Caption) | stroke(Stroke) | panel(Panel)
+// Half of a dashed ellipse, from `top` down to `bottom`, that reaches `bulge` away from the side
+// where lines start.
+pub data Arc { top: Point, bottom: Point, bulge: Int, opacity_percent: Int }
+
+pub type Mark = caption(Caption) | stroke(Stroke) | panel(Panel) | arc(Arc)
 
 // Later marks are drawn over earlier ones.
 pub data Drawing { title: Text, width: Int, height: Int, marks: List<Mark> }
@@ -65,6 +70,7 @@ fn Drawing.element(self, mark: Mark) -> Html {
     :caption(caption) => @caption_element(caption)
     :stroke(stroke) => @stroke_element(stroke)
     :panel(panel) => @panel_element(panel)
+    :arc(arc) => @arc_element(arc)
   }
 }
 
@@ -89,6 +95,16 @@ fn Drawing.panel_element(self, panel: Panel) -> Html {
   Panel { class, corner, width, height, color } = panel
   """
     <rect class="{class}" x="{corner.x}" y="{corner.y}" width="{width}" height="{height}" rx="4" fill="{color}"/>
+
+    """
+}
+
+fn Drawing.arc_element(self, arc: Arc) -> Html {
+  radii = "{arc.bulge},{(arc.bottom.y - arc.top.y) / 2}"
+  path = "M{@coordinates(arc.top)} A{radii} 0 0 1 {@coordinates(arc.bottom)}"
+  opacity = (F64(arc.opacity_percent) / 100.0).to_fixed(2)
+  """
+    <path class="left-out" d="{path}" fill="none" stroke="{gray}" stroke-width="1.5" stroke-dasharray="5 3" stroke-opacity="{opacity}"/>
 
     """
 }

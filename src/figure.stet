@@ -1,6 +1,7 @@
 // Draws the passage itself. Across the sheet, a line has its number, its bracket with the tags on
-// the bracket's arm, its letter and its wording.
-import ./drawing { Caption, Mark, Panel, Point, Stroke, Style, gray }
+// the bracket's arm, its letter and its wording. The echoes that were left out are dashed arcs in
+// the far margin.
+import ./drawing { Arc, Caption, Mark, Panel, Point, Stroke, Style, gray }
 import ./echoes { Echo }
 import ./outline { End, Place, Turn }
 import ./study { Study }
@@ -9,6 +10,7 @@ const indent = 30
 const max_wording_width = 620
 const max_tags_width = 150
 const min_tags_width = 48  // The center's label goes in the same column.
+const max_bulge = 110
 const gap = 10
 const turn_height = 32
 
@@ -28,6 +30,8 @@ pub type Plan {
   letter_start: Int,
   letter_width: Int,
   wording_start: Int,
+  wording_end: Int,
+  arcs_start: Int,
   pub readonly end: Int,
 }
 
@@ -50,11 +54,15 @@ pub fn Plan.new(study: Study, start: Int) -> Plan {
   letter_width = widest(:letter, places.filter_map(place => place.end?.letter())) + gap
   wording_start = if brackets.is_empty() { tags_start } else { letter_start + letter_width + gap }
 
-  var end = wording_start
+  var wording_end = wording_start
   for at, line in lines {
     width = widest(:wording, wording_rows(line.wording))
-    end = max(end, wording_start + places[at].depth * indent + width + gap)
+    wording_end = max(wording_end, wording_start + places[at].depth * indent + width + gap)
   }
+
+  // The line numbers are repeated at the ends of the arcs.
+  arcs_start = wording_end + (numbers_end - start) + 2 * gap
+  end = study.left_out.map(echo => arcs_start + bulge(echo)).max() else wording_end
 
   Plan {
     places,
@@ -64,6 +72,8 @@ pub fn Plan.new(study: Study, start: Int) -> Plan {
     letter_start,
     letter_width,
     wording_start,
+    wording_end,
+    arcs_start,
     end,
   }
 }
@@ -76,6 +86,12 @@ fn tag_rows(bracket: Echo) -> List<Text> { Style.tag.wrap(bracket.tags.join(", "
 
 fn bracket_color(index: Size) -> Text { bracket_colors[index % bracket_colors.size] }
 
+// An arc over more lines reaches farther out, so that arcs which share a line can be told apart.
+fn bulge(echo: Echo) -> Int {
+  span = echo.pair.second - echo.pair.first
+  gap + (max_bulge - gap) * span / (span + 6)
+}
+
 // Where a line is down the sheet. `y` is the middle of its first row, where its bracket meets it.
 data Band { top: Int, y: Int, bottom: Int }
 
@@ -85,6 +101,7 @@ pub fn Plan.draw(self, study: Study, top: Int, edit marks: List<Mark>) -> Int {
   bands = @bands(study, turn, top)
   if turn is some(place) { @draw_turn(study, place, bands, edit marks) }
   for index, bracket in study.chosen.brackets { @draw_bracket(index, bracket, bands, edit marks) }
+  @draw_left_out(study, bands, edit marks)
   for at, line in study.passage.lines {
     y = bands[at].y
     number_at = Point { x: @numbers_end, y }
@@ -184,11 +201,30 @@ fn Plan.draw_turn(self, study: Study, turn: Turn, bands: [Band], edit marks: Lis
   marks.push(:panel(Panel {
     class,
     corner,
-    width: @end - x,
+    width: @wording_end - x,
     height: bottom - top,
     color: center_fill,
   }))
 
   at = Point { x: x + gap, y }
   marks.push(:caption(Caption { style: :landmark, at, text, color: center_color }))
+}
+
+fn Plan.draw_left_out(self, study: Study, bands: [Band], edit marks: List<Mark>) {
+  var touched = Set<Size>()
+  for echo in study.left_out {
+    top = Point { x: @arcs_start, y: bands[echo.pair.first].y }
+    bottom = Point { x: @arcs_start, y: bands[echo.pair.second].y }
+
+    // Common tags make many arcs, which are faint so that they don't hide the rare ones.
+    opacity_percent = min(15 + 85 * echo.points / echoes.full_points, 100)
+    marks.push(:arc(Arc { top, bottom, bulge: bulge(echo), opacity_percent }))
+    touched.extend([echo.pair.first, echo.pair.second])
+  }
+
+  for line in touched {
+    at = Point { x: @arcs_start - gap / 2, y: bands[line].y }
+    text = study.passage.lines[line].number
+    marks.push(:caption(Caption { style: :arc_end, at, text, color: gray, align: :end }))
+  }
 }

@@ -76,7 +76,7 @@ fn Page.add_lists(edit self, study: Study) {
   if study.echo_count() > 0 {
     left_out = study.left_out.sorted_by(echo => -echo.points)
     @add_list("In the {study.chosen.shape.name} pattern", study.chosen.brackets, lines)
-    @add_list("Left out of it", left_out, lines)
+    @add_list("Left out of it (dashed arcs)", left_out, lines)
     @add_list(
       "For comparison, the best {study.other.shape.name} pattern",
       study.other.brackets,

@@ -126,7 +126,7 @@ test "both scores are shown against all the echoes" {
   expect sheet.panels("bar").map(bar => bar.width) == [225, 150]
   expect sheet.texts(:heading)[1..] == [
     "In the mirrored pattern: 3 echoes",
-    "Left out of it: 1 echo",
+    "Left out of it (dashed arcs): 1 echo",
     "For comparison, the best parallel pattern: 2 echoes",
     "Tags on only one line",
   ]
@@ -165,4 +165,17 @@ test "every echo without a bracket is listed once, with its tags" (scheme: Schem
   }
 
   expect sheet.left_out().sorted() == expected.sorted()
+}
+
+test "each listed echo is also an arc between its lines" (scheme: Scheme, shape: Shape) {
+  sheet = sheet_of(generated_lines(scheme), shape)
+  var arcs = List<Text>()
+  for mark in sheet.marks {
+    :arc(arc) = mark else continue
+    expect arc.top.x + arc.bulge < sheet.width and arc.opacity_percent > 0
+    arcs.push("{sheet.line_at(arc.top.y) + 1}&{sheet.line_at(arc.bottom.y) + 1}")
+  }
+
+  listed: List<Text> = sheet.left_out().map(entry => entry.cut(' ').0)
+  expect arcs.sorted() == listed.sorted()
 }
