@@ -15,15 +15,14 @@ pub fn places(arrangement: Arrangement, line_count: Size) -> List<Place> {
   }
 
   // In a mirror, an unpaired line is indented once for each bracket around it. In a parallel, it
-  // stays under the last paired line.
+  // stays under the last paired line, unless the pattern is over.
   var placed = List<Place>(), unpaired_depth = 0
   for end in ends {
     if end is some(End { index, is_answer }) {
       placed.push(Place { depth: index, end })
-      unpaired_depth = if arrangement.shape is :mirrored and not is_answer {
-        index + 1
-      } else {
-        index
+      unpaired_depth = match arrangement.shape {
+        :mirrored => if is_answer { index } else { index + 1 }
+        :parallel => if is_answer and index == arrangement.brackets.size - 1 { 0 } else { index }
       }
     } else {
       placed.push(Place { depth: unpaired_depth, end })

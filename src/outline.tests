@@ -9,6 +9,7 @@ fn outline_of(scheme: Str) -> Text {
 
 expect outline_of(". a . b . b . a .") == ".0 A0 .1 B1 .2 B′1 .1 A′0 .0"
 expect outline_of(". a b . a . b") == ".0 A0 B1 .1 A′0 .0 B′1"
+expect outline_of("a b a b .") == "A0 B1 A′0 B′1 .0"
 expect outline_of("a b") == ".0 .0"
 
 expect [0, 25, 26, 701, 702].map(index => End { index, is_answer: false }.letter())
