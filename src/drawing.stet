@@ -1,5 +1,9 @@
 // A picture as a list of marks, and how it's written as SVG. Distances are in pixels.
+//
+// A mark's x is measured from the side where lines start. Only this module knows whether that's the
+// left or the right, so one layout serves both directions.
 import markup
+import ./directions { Direction }
 import ./typeset
 
 pub data Point { x: Int, y: Int }
@@ -33,11 +37,19 @@ pub fn Style.wrap(self, text: Str, max_width: Int) -> List<Text> {
   typeset.wrap(text, @size, max_width)
 }
 
-// Which part of a caption is at its point.
+// Which part of a caption is at its point, going by the sheet's direction.
 pub type Align = start | middle | end
 
 // One row of text. `at.y` is the middle of the row.
-pub data Caption { style: Style, at: Point, text: Text, color: Text = ink, align: Align = :start }
+pub data Caption {
+  style: Style,
+  at: Point,
+  text: Text,
+  color: Text = ink,
+  align: Align = :start,
+  // For a row of a longer text. By default, the row's letters decide.
+  direction: Direction? = none,
+}
 
 pub data Stroke { class: Text, points: List<Point>, color: Text, thickness: Int = 1 }
 
@@ -51,7 +63,7 @@ pub data Arc { top: Point, bottom: Point, bulge: Int, opacity_percent: Int }
 pub type Mark = caption(Caption) | stroke(Stroke) | panel(Panel) | arc(Arc)
 
 // Later marks are drawn over earlier ones.
-pub data Drawing { title: Text, width: Int, height: Int, marks: List<Mark> }
+pub data Drawing { title: Text, direction: Direction, width: Int, height: Int, marks: List<Mark> }
 
 pub fn Drawing.svg(self) -> Text {
   elements: List<Html> = @marks.map(mark => @element(mark))
@@ -75,10 +87,19 @@ fn Drawing.element(self, mark: Mark) -> Html {
 }
 
 fn Drawing.caption_element(self, caption: Caption) -> Html {
-  Caption { style, at, text, color, align } = caption
+  Caption { style, at, text, color, align, .. } = caption
+  direction = caption.direction else directions.of_text(text, @direction)
+
+  // SVG's anchor goes by the text's own direction.
+  anchor: Align = match align {
+    :start if direction != @direction => :end
+    :end if direction != @direction => :start
+    else => align
+  }
+
   baseline = at.y + style.size / 3
   """
-    <text class="{style.name}" x="{at.x}" y="{baseline}" text-anchor="{align.name}" font-family="{style.family}" font-size="{style.size}" font-weight="{style.weight}" fill="{color}" xml:space="preserve">{text}</text>
+    <text class="{style.name}" x="{@svg_x(at.x)}" y="{baseline}" direction="{direction.name}" text-anchor="{anchor.name}" font-family="{style.family}" font-size="{style.size}" font-weight="{style.weight}" fill="{color}" xml:space="preserve">{text}</text>
 
     """
 }
@@ -93,15 +114,17 @@ fn Drawing.stroke_element(self, stroke: Stroke) -> Html {
 
 fn Drawing.panel_element(self, panel: Panel) -> Html {
   Panel { class, corner, width, height, color } = panel
+  left = min(@svg_x(corner.x), @svg_x(corner.x + width))
   """
-    <rect class="{class}" x="{corner.x}" y="{corner.y}" width="{width}" height="{height}" rx="4" fill="{color}"/>
+    <rect class="{class}" x="{left}" y="{corner.y}" width="{width}" height="{height}" rx="4" fill="{color}"/>
 
     """
 }
 
 fn Drawing.arc_element(self, arc: Arc) -> Html {
   radii = "{arc.bulge},{(arc.bottom.y - arc.top.y) / 2}"
-  path = "M{@coordinates(arc.top)} A{radii} 0 0 1 {@coordinates(arc.bottom)}"
+  sweep = if @direction is :ltr { 1 } else { 0 }
+  path = "M{@coordinates(arc.top)} A{radii} 0 0 {sweep} {@coordinates(arc.bottom)}"
   opacity = (F64(arc.opacity_percent) / 100.0).to_fixed(2)
   """
     <path class="left-out" d="{path}" fill="none" stroke="{gray}" stroke-width="1.5" stroke-dasharray="5 3" stroke-opacity="{opacity}"/>
@@ -109,4 +132,8 @@ fn Drawing.arc_element(self, arc: Arc) -> Html {
     """
 }
 
-fn Drawing.coordinates(self, point: Point) -> Text { "{point.x},{point.y}" }
+fn Drawing.coordinates(self, point: Point) -> Text { "{@svg_x(point.x)},{point.y}" }
+
+fn Drawing.svg_x(self, x: Int) -> Int {
+  if @direction is :ltr { x } else { @width - x }
+}

@@ -1,6 +1,7 @@
 // Draws the passage itself. Across the sheet, a line has its number, its bracket with the tags on
 // the bracket's arm, its letter and its wording. The echoes that were left out are dashed arcs in
 // the far margin.
+import ./directions { Direction }
 import ./drawing { Arc, Caption, Mark, Panel, Point, Stroke, Style, gray }
 import ./echoes { Echo }
 import ./outline { End, Place, Turn }
@@ -96,7 +97,13 @@ fn bulge(echo: Echo) -> Int {
 data Band { top: Int, y: Int, bottom: Int }
 
 // Adds the figure's marks from `top` down, and returns where it ends.
-pub fn Plan.draw(self, study: Study, top: Int, edit marks: List<Mark>) -> Int {
+pub fn Plan.draw(
+  self,
+  study: Study,
+  sheet_direction: Direction,
+  top: Int,
+  edit marks: List<Mark>,
+) -> Int {
   turn = outline.turn(study.chosen)
   bands = @bands(study, turn, top)
   if turn is some(place) { @draw_turn(study, place, bands, edit marks) }
@@ -114,9 +121,10 @@ pub fn Plan.draw(self, study: Study, top: Int, edit marks: List<Mark>) -> Int {
     }))
 
     x = @wording_start + @places[at].depth * indent
+    direction = directions.of_text(line.wording, sheet_direction)
     for row, text in wording_rows(line.wording) {
       row_at = Point { x, y: y + row * Style.wording.leading }
-      marks.push(:caption(Caption { style: :wording, at: row_at, text }))
+      marks.push(:caption(Caption { style: :wording, at: row_at, text, direction }))
     }
   }
 

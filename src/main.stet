@@ -1,6 +1,7 @@
 // The command: reads a tagged passage, and prints or saves its study sheet.
 import cli
 import io
+import ./directions { Direction }
 import ./passage
 import ./patterns { Shape }
 import ./sheet
@@ -11,10 +12,11 @@ data Options {
   file: cli.FileOrDash?,  // the tagged passage (default: standard input)
   out: cli.File?,         // save the sheet here (default: print it)
   pattern: Shape?,        // draw this pattern, even if the other is stronger
+  direction: Direction?,  // lay the sheet out this way (default: as the wording reads)
 }
 
 Options is cli.Cli {
-  file as "FILE", out as "-o --out FILE", pattern as "--pattern"
+  file as "FILE", out as "-o --out FILE", pattern as "--pattern", direction as "--direction"
 }
 
 fn run(options: Options) {
@@ -25,7 +27,7 @@ fn run(options: Options) {
   }
 
   input = io.reader_or_stdin(options.file?.path()).read_all()
-  svg = sheet.draw(Study.new(passage.parse(input), options.pattern)).svg()
+  svg = sheet.draw(Study.new(passage.parse(input), options.pattern), options.direction).svg()
   io.save_or_print(options.out?.path(), add => add(svg))
 }
 

@@ -64,3 +64,12 @@ test "the sheet can't replace the passage" with scenarios {
 test "whatever fails, the sheet is saved whole or not at all" with scenarios {
   with_tool(() => check_all_or_nothing("in -o out.svg"))
 }
+
+test "the options override the pattern and the direction" with scenarios {
+  with_tool(() => {
+    expect run_command("in --pattern parallel").stdout.contains("drawn by request")
+    expect not run_command("in").stdout.contains(`direction="rtl"`)
+    expect run_command("in --direction rtl").stdout.contains(`direction="rtl"`)
+    expect run_command("in --pattern spiral").exit_code == 2
+  })
+}

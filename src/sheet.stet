@@ -1,4 +1,5 @@
 // Lays out the study sheet from top to bottom: the verdict, the figure, and the lists of echoes.
+import ./directions { Direction }
 import ./drawing { Caption, Drawing, Mark, Panel, Point, Stroke, Style, gray, hairline, ink }
 import ./echoes { Echo, full_points }
 import ./figure
@@ -17,18 +18,20 @@ const tags_width = 200
 // The part of the sheet that's been filled so far, which ends at `y`.
 type Page { content_width: Int, y: Int = margin, marks: List<Mark> = [] }
 
-pub fn draw(study: Study) -> Drawing {
+pub fn draw(study: Study, wanted: Direction? = none) -> Drawing {
+  direction = wanted else directions.of_passage(study.passage.lines.map(line => line.wording))
   title = study.passage.title else "Passage structure"
   plan = figure.Plan.new(study, margin)
   var page = Page { content_width: max(plan.end - margin, min_content_width) }
   page.add_paragraph(:title, title, ink)
   page.add_comparison(study)
   page.add_rule()
-  page.y = plan.draw(study, page.y, edit page.marks)
+  page.y = plan.draw(study, direction, page.y, edit page.marks)
   page.add_rule()
   page.add_lists(study)
   Drawing {
     title,
+    direction,
     width: page.content_width + 2 * margin,
     height: page.y + margin,
     marks: page.marks,
@@ -72,15 +75,15 @@ fn Page.add_bar(edit self, study: Study, arrangement: Arrangement, color: Str) {
 }
 
 fn Page.add_lists(edit self, study: Study) {
-  lines = study.passage.lines
+  numbers = listed_numbers(study.passage.lines)
   if study.echo_count() > 0 {
     left_out = study.left_out.sorted_by(echo => -echo.points)
-    @add_list("In the {study.chosen.shape.name} pattern", study.chosen.brackets, lines)
-    @add_list("Left out of it (dashed arcs)", left_out, lines)
+    @add_list("In the {study.chosen.shape.name} pattern", study.chosen.brackets, numbers)
+    @add_list("Left out of it (dashed arcs)", left_out, numbers)
     @add_list(
       "For comparison, the best {study.other.shape.name} pattern",
       study.other.brackets,
-      lines,
+      numbers,
     )
   }
 
@@ -97,14 +100,21 @@ fn Page.add_lists(edit self, study: Study) {
   @add_paragraph(:note, scoring, gray)
 }
 
+// Numbers such as 3a and 4ב would be shuffled with their neighbors in a list, unless each is put
+// between Unicode's isolating marks.
+fn listed_numbers(lines: [Line]) -> List<Text> {
+  is_plain = lines.all(line => line.number.is_ascii())
+  lines.map(line => if is_plain { line.number } else { "\u{2068}{line.number}\u{2069}" })
+}
+
 // Echoes with the same tags are worth the same, so they share a row.
-fn Page.add_list(edit self, heading: Str, listed: [Echo], lines: [Line]) {
+fn Page.add_list(edit self, heading: Str, listed: [Echo], numbers: [Text]) {
   count = if listed.is_empty() { "none" } else { listed.size.with_noun("echo", "echoes") }
   @add_paragraph(:heading, "{heading}: {count}", ink)
   for tags, group in listed.group_by(echo => echo.tags) {
     points = group[0].points.with_noun("point", "points")
       + if group.size > 1 { " each" } else { "" }
-    pairs = group.map(echo => pair_text(lines[echo.pair.first], lines[echo.pair.second]))
+    pairs = group.map(echo => pair_text(numbers[echo.pair.first], numbers[echo.pair.second]))
     points_start = tags_width + column_gap
     tags_end = @add_column(:listed_tags, tags.join(", "), 0, tags_width, ink)
     points_end = @add_column(:note, points, points_start, points_width, gray)
@@ -121,7 +131,7 @@ fn Page.add_list(edit self, heading: Str, listed: [Echo], lines: [Line]) {
 }
 
 // The spaces are no-break ones, to keep a pair on one row.
-fn pair_text(first: Line, second: Line) -> Text { "{first.number}\u{a0}&\u{a0}{second.number}" }
+fn pair_text(first: Str, second: Str) -> Text { "{first}\u{a0}&\u{a0}{second}" }
 
 // Wraps `text` into a column that starts `offset` from the margin, and returns where it ends.
 fn Page.add_column(edit self, style: Style, text: Str, offset: Int, width: Int, color: Str) -> Int {

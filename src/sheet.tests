@@ -179,3 +179,11 @@ test "each listed echo is also an arc between its lines" (scheme: Scheme, shape:
   listed: List<Text> = sheet.left_out().map(entry => entry.cut(' ').0)
   expect arcs.sorted() == listed.sorted()
 }
+
+test "most of the wording sets the sheet's direction, and a line in another script keeps its own" {
+  sheet =
+    sheet_of([Line { number: "1", wording: "שלום עליכם" }, Line { number: "2א", wording: "Amen." }])
+  expect sheet.direction == :rtl
+  expect sheet.captions(:wording).map(row => row.direction) == [:rtl, :ltr]
+  expect listed_numbers([Line { number: "2א", wording: "a" }]) == ["\u{2068}2א\u{2069}"]
+}

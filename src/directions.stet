@@ -1,0 +1,47 @@
+// Decides which way a passage, or one piece of text on its sheet, is read.
+import unicode
+
+pub type Direction = ltr | rtl
+
+// A passage is read the way that most of its letters are.
+pub fn of_passage(wordings: [Text]) -> Direction {
+  rtl_letters = wordings.sum(wording => count_letters(wording, :rtl))
+  ltr_letters = wordings.sum(wording => count_letters(wording, :ltr))
+  if rtl_letters > ltr_letters { :rtl } else { :ltr }
+}
+
+// Text follows its sheet, unless all of its letters are read the other way. So a gloss doesn't turn
+// a line around, and an English sentence on a Hebrew sheet keeps its period at the end.
+pub fn of_text(text: Str, sheet: Direction) -> Direction {
+  opposite: Direction = if sheet is :ltr { :rtl } else { :ltr }
+  if count_letters(text, sheet) == 0 and count_letters(text, opposite) > 0 {
+    opposite
+  } else {
+    sheet
+  }
+}
+
+fn count_letters(text: Str, direction: Direction) -> Int {
+  var count = 0
+  for c in text.chars {
+    if unicode.is_letter(c) and is_right_to_left(c) == (direction is :rtl) { count += 1 }
+  }
+
+  count
+}
+
+// The ranges that Unicode sets aside for right-to-left scripts, from Hebrew, Arabic, Syriac and
+// Samaritan to Phoenician and Avestan.
+fn is_right_to_left(c: Char) -> Bool {
+  Int(c) is 0x590..=0x8ff | 0xfb1d..=0xfdff | 0xfe70..=0xfeff | 0x10800..=0x10fff
+    | 0x1e800..=0x1efff
+}
+
+expect of_passage([each("בְּרֵאשִׁית", "بسم الله", "ܒܪܫܝܬ", "𐤀𐤁𐤂", "𐬀𐬴𐬆𐬨")]) == :rtl
+expect of_passage([each("In the beginning", "Ἐν ἀρχῇ", "道可道", "धर्म", "12 …")]) == :ltr
+expect of_passage(["a", "שלום"]) == :rtl
+expect of_text("דם (the blood)", :rtl) == :rtl
+expect of_text("דם (the blood)", :ltr) == :ltr
+expect of_text("No pattern.", :rtl) == :ltr
+expect of_text("דם", :ltr) == :rtl
+expect of_text("1 & 2", :rtl) == :rtl
