@@ -18,3 +18,20 @@
 4. Every echo that isn't a bracket is listed as left out.
 5. A rarer tag never counts for less than a commoner one.
 6. The comparison is fair: no mirrored or parallel arrangement scores more than the one reported.
+
+## Other rules that a user would notice
+- Lines stay in the file's order, whatever their numbers are.
+- Space around a line's wording is dropped, and space inside it is kept. A control character other
+  than a tab is refused, since SVG can't hold it.
+- Tags match regardless of case, spacing, invisible marks and how an accent was typed. Accents and
+  vowel points themselves count. A tag is shown as it was first spelled.
+- Arabic and CJK commas separate tags too, and a line may have several `tags:` rows.
+- Tags on only one line are listed, which shows up misspellings.
+- Of equally good arrangements, the one that turns nearest the middle of the passage is drawn. Then
+  earlier lines are preferred, and a mirror's wider brackets. Such ties aren't announced.
+- If neither shape beats a single echo, that bracket is drawn and the sheet says "No pattern".
+- A mirror's center is all the lines inside its innermost bracket, or the gap there if it has none.
+  A parallel has no center, and the start of its second half is marked instead.
+- The sheet reads the way that most of the wording's letters do. A line whose letters all read the
+  other way keeps its own direction. The sheet's own words are always in English.
+- Brackets are thinner, and arcs fainter, when they're worth fewer points.
