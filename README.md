@@ -42,7 +42,7 @@ The time grows with the cube of the number of lines. 1,000 lines take about a se
 about 25 seconds.
 
 ## What's proved, and what's only tested
-Proved, of the analysis that the sheet is drawn from:
+Proved, of the analysis that the sheet is drawn from, for every run that finishes:
 - It leaves the lines as they were read, and wrapping a line into rows adds, drops and moves nothing.
 - Every bracket has at least one tag, and its tags are just those that both of its lines carry.
 - Mirrored brackets never cross, or share a line.

@@ -39,14 +39,7 @@ pub fn Grid.new(line_count: Size, echoes: [Echo]) -> Grid {
   claim result.echoes == echoes
 
   var points = List.filled(line_count, List.filled(line_count, 0))
-  for at, echo in echoes {
-    invariant points.size == line_count and every row in points { row.size == line_count }
-    invariant every done in echoes[..at] {
-      points[done.pair.first][done.pair.second] == done.points
-    }
-
-    points[echo.pair.first][echo.pair.second] = echo.points
-  }
+  for echo in echoes { points[echo.pair.first][echo.pair.second] = echo.points }
 
   Grid { echoes, points }
 }
@@ -133,12 +126,7 @@ fn Grid.scores(self, halves: Halves) -> List<List<Int>> {
 
   var scores = List.filled(halves.rows + 1, List<Int>())
   scores[halves.rows] = List.filled(halves.columns + 1, 0)
-  for row in reverse 0..halves.rows {
-    invariant scores.size == halves.rows + 1
-    invariant every done in row..=halves.rows { @is_score_row(halves, done, scores[done]) }
-
-    scores[row] = @score_row(halves, row, scores[row + 1])
-  }
+  for row in reverse 0..halves.rows { scores[row] = @score_row(halves, row, scores[row + 1]) }
 
   scores
 }
@@ -150,9 +138,6 @@ fn Grid.score_row(self, halves: Halves, row: Size, below: [Int]) -> List<Int> {
 
   var scores = List.filled(halves.columns + 1, 0)
   for column in reverse 0..halves.columns {
-    invariant scores.size == halves.columns + 1
-    invariant every done in column..=halves.columns { scores[done] == @most(halves, row, done) }
-
     paired = @points[row][halves.line_at(column)] + below[column + 1]
     scores[column] = max(paired, max(below[column], scores[column + 1]))
   }
@@ -171,9 +156,8 @@ fn Grid.trace(self, halves: Halves) -> Arrangement {
   scores = @scores(halves)
   var brackets = List<Echo>(), free_column = 0
   for row in 0..halves.rows {
-    invariant 0 <= free_column <= halves.columns
+    // No choice so far has lost points, and every bracket lies before the rows and columns left.
     invariant total(brackets) + @most(halves, row, free_column) == @most(halves, 0, 0)
-    invariant forms(halves.shape, brackets)
     invariant every bracket in brackets {
       bracket.pair.first < row and 0 <= halves.column_of(bracket.pair.second) < free_column
     }

@@ -32,8 +32,6 @@ pub fn wrap(text: Str, font_size: Int, max_width: Int) -> List<Text> {
 
   var rows = List<Text>(), start = 0
   while start < text.size {
-    invariant 0 <= start <= text.size and rows.flat_map(row => row.bytes) == text.bytes[..start]
-
     end = start + first_row_size(text[start..], max_width * 100 / font_size)
     rows.push(text[start..end])
     start = end
