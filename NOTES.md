@@ -28,8 +28,10 @@
 - Arabic and CJK commas separate tags too, and a line may have several `tags:` rows.
 - Tags on only one line are listed, which shows up misspellings.
 - Of equally good arrangements, the one that turns nearest the middle of the passage is drawn. Then
-  earlier lines are preferred, and a mirror's wider brackets. Such ties aren't announced.
-- If neither shape beats a single echo, that bracket is drawn and the sheet says "No pattern".
+  the earlier turn is preferred, earlier lines, and a mirror's wider brackets. Such ties aren't
+  announced.
+- If neither shape beats a single echo, that bracket is drawn and the sheet says "No pattern", even
+  if several lighter brackets add up to as much.
 - A mirror's center is all the lines inside its innermost bracket, or the gap there if it has none.
   A parallel has no center, and the start of its second half is marked instead.
 - The sheet reads the way that most of the wording's letters do. A line whose letters all read the

@@ -93,6 +93,31 @@ pub fn Grid.best(self, shape: Shape) -> Arrangement {
   @trace(halves)
 }
 
+// Returns the heaviest echo as an arrangement by itself. A tie is settled as it is in `best`.
+pub fn Grid.best_single(self, shape: Shape) -> Arrangement {
+  claim result.shape == shape and result.brackets.size == min(@echoes.size, 1)
+  claim every bracket in result.brackets { @echoes.has(bracket) }
+  claim result.points == total(result.brackets)
+  claim every echo in @echoes { echo.points <= result.points }
+
+  most = @echoes.map(echo => echo.points).max() else 0
+  heaviest = @echoes.filter(echo => echo.points == most)
+  bracket = heaviest.min_by(echo => tie_order(shape, echo.pair, @points.size))
+    else return Arrangement { shape, brackets: [], points: 0 }
+  Arrangement { shape, brackets: [bracket], points: bracket.points }
+}
+
+fn tie_order(shape: Shape, pair: Pair, line_count: Size) -> (Int, Int, Int, Int) {
+  rows = (line_count / 2).clamp(pair.first + 1, pair.second)
+  halves = Halves { shape, rows, columns: line_count - rows }
+  (
+    halves.imbalance(),
+    rows,
+    pair.first,
+    if shape is :mirrored { -pair.second } else { pair.second },
+  )
+}
+
 // Of the splits that score the most, returns the one nearest the middle of the passage.
 fn Grid.best_split(self, shape: Shape) -> Halves {
   claim result.shape == shape and @is_split_by(result)

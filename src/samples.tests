@@ -38,3 +38,14 @@ pub type Scheme = List<Tagging> where 1 <= it.size <= 12
 pub fn generated_lines(scheme: Scheme) -> List<Line> {
   lines_of(scheme.map(tagging => tagging.letters).join(" "))
 }
+
+// Every passage of up to five lines and two tags. Ties are common in them.
+pub fn small_schemes() -> List<Text> {
+  var schemes = List<Text>(), longest: List<Text> = [""]
+  for _ in 0..5 {
+    longest = longest.flat_map(scheme => [".", "a", "b", "ab"].map(word => "{scheme} {word}"))
+    schemes.extend(longest)
+  }
+
+  schemes
+}

@@ -1,3 +1,4 @@
+import ./model
 import ./passage { Passage }
 import ./patterns { Shape }
 import ./samples { Scheme, generated_lines, lines_of }
@@ -114,6 +115,20 @@ expect headline_of("a b a b", :mirrored)
 expect headline_of("a a a a") == "The two patterns tie. The mirrored one is drawn."
 expect headline_of("a b a") == "No pattern: no arrangement scores more than a single echo."
 expect headline_of("a b") == "No pattern: no two lines share a tag."
+
+test "the verdict is the one that the notes give" (scheme: Scheme, wanted: Shape?) {
+  lines = generated_lines(scheme)
+  expect sheet_of(lines, wanted).texts(:heading)[0] == model.outcome(lines, wanted).headline
+}
+
+test "every small passage gets the verdict that the notes give" {
+  wanted: Shape? = each(none, :mirrored, :parallel)
+  for scheme in samples.small_schemes() {
+    lines = lines_of(scheme)
+    study = Study.new(Passage { title: none, lines }, wanted)
+    expect headline(study) == model.outcome(lines, wanted).headline
+  }
+}
 
 test "both scores are shown against all the echoes" {
   sheet = sheet_of(lines_of("a b cx d c b a x"))

@@ -42,8 +42,7 @@ pub fn Study.new(passage: Passage, wanted: Shape?) -> Study {
   }
 
   grid = Grid.new(passage.lines.size, echoes.find(passage.lines))
-  mirrored = grid.best(:mirrored)
-  parallel = grid.best(:parallel)
+  (mirrored, parallel) = best_of_each(grid)
   stronger: Shape = if parallel.points > mirrored.points { :parallel } else { :mirrored }
   (chosen, other) = match wanted else stronger {
     :mirrored => (mirrored, parallel)
@@ -52,6 +51,16 @@ pub fn Study.new(passage: Passage, wanted: Shape?) -> Study {
 
   left_out = grid.echoes.filter(echo => not chosen.brackets.has(echo))
   Study { passage, chosen, other, left_out }
+}
+
+// Returns the best mirrored and parallel arrangements. Several brackets that only add up to one
+// echo would look like a pattern, so if neither shape beats that echo, it stands for both.
+fn best_of_each(grid: Grid) -> (Arrangement, Arrangement) {
+  mirrored = grid.best(:mirrored)
+  parallel = grid.best(:parallel)
+  single = grid.best_single(:mirrored)
+  if max(mirrored.points, parallel.points) > single.points { return (mirrored, parallel) }
+  (single, grid.best_single(:parallel))
 }
 
 // Whatever "nested" is taken to mean, a reader never sees two mirrored brackets cross or touch.

@@ -1,4 +1,6 @@
-import ./samples { study_of }
+import ./model { Link }
+import ./passage { Line }
+import ./samples { Scheme, generated_lines, lines_of, study_of }
 
 expect study_of("a b c b a").verdict() == :stronger(:mirrored)
 expect study_of("a b c a b").verdict() == :stronger(:parallel)
@@ -21,4 +23,37 @@ test "asking for the weaker shape changes the brackets, and not the verdict" {
   study = study_of("a b c a b c", :mirrored)
   expect study.chosen.shape == :mirrored and study.left_out.size == 2
   expect study.verdict() == :stronger(:parallel)
+}
+
+test "brackets that only add up to a single echo are no pattern, and that echo is drawn" {
+  study = study_of(each("a b ab ab", "a ab b ab", "a ab ab b"), each(Shape.all))
+  expect study.verdict() == :single_echo
+  expect study.chosen.brackets.map(echo => echo.tags) == [["a", "b"]]
+  expect study.other.brackets == study.chosen.brackets
+}
+
+fn as_links(found: [Echo]) -> List<Link> {
+  found.map(echo => Link {
+    first: echo.pair.first,
+    second: echo.pair.second,
+    tags: echo.tags,
+    points: echo.points,
+  })
+}
+
+fn expect_as_modeled(lines: [Line], wanted: Shape?) {
+  study = Study.new(Passage { title: none, lines }, wanted)
+  expected = model.outcome(lines, wanted)
+  expect study.chosen.shape == expected.shape
+  expect as_links(study.chosen.brackets) == expected.drawn
+  expect as_links(study.other.brackets) == expected.other
+  expect as_links(study.left_out) == expected.left_out
+}
+
+test "the brackets and the ties are as the notes say" (scheme: Scheme, wanted: Shape?) {
+  expect_as_modeled(generated_lines(scheme), wanted)
+}
+
+test "every small passage is arranged as the notes say" {
+  for scheme in samples.small_schemes() { expect_as_modeled(lines_of(scheme), none) }
 }

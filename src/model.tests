@@ -1,0 +1,110 @@
+// A slow model of the analysis, written from NOTES.md and README.md. It tries every arrangement,
+// and calls none of the code that it checks.
+import ./passage { Line }
+import ./patterns { Shape }
+
+// An echo. Its lines are counted from 0.
+pub data Link { first: Int, second: Int, tags: List<Text>, points: Int }
+
+pub data Outcome {
+  headline: Text,
+  shape: Shape,
+  drawn: List<Link>,
+  other: List<Link>,
+  left_out: List<Link>,
+}
+
+pub fn outcome(lines: [Line], wanted: Shape?) -> Outcome {
+  links = links_of(lines)
+  mirrored = score(best(:mirrored, arrangements(:mirrored, [], links), lines.size))
+  parallel = score(best(:parallel, arrangements(:parallel, [], links), lines.size))
+  has_pattern = links.all(link => link.points < max(mirrored, parallel))
+  stronger: Shape = if mirrored >= parallel { :mirrored } else { :parallel }
+  shape = wanted else stronger
+  other_shape: Shape = if shape is :mirrored { :parallel } else { :mirrored }
+  headline: Text = if links.is_empty() {
+    "No pattern: no two lines share a tag."
+  } else if not has_pattern {
+    "No pattern: no arrangement scores more than a single echo."
+  } else if mirrored == parallel {
+    "The two patterns tie. The {shape.name} one is drawn."
+  } else if shape == stronger {
+    "The {shape.name} pattern is stronger, and is drawn."
+  } else {
+    "The {stronger.name} pattern is stronger. The {shape.name} one is drawn by request."
+  }
+
+  [drawn, other] = [shape, other_shape].map(each_shape => {
+    candidates = arrangements(each_shape, [], links).filter(found => has_pattern or found.size <= 1)
+    best(each_shape, candidates, lines.size)
+  }) else panic("there are two shapes")
+
+  Outcome { headline, shape, drawn, other, left_out: links.filter(link => not drawn.has(link)) }
+}
+
+pub fn score(links: [Link]) -> Int { links.sum(link => link.points) }
+
+fn links_of(lines: [Line]) -> List<Link> {
+  var links = List<Link>()
+  for first in 0..lines.size {
+    for second in first + 1..lines.size {
+      var link = Link { first, second, tags: [], points: 0 }
+      for tag in lines[first].tags {
+        if not lines[second].tags.has(tag) { continue }
+        others = lines.count(line => line.tags.has(tag)) - 1
+        link.tags.push(tag)
+        link.points += 120 / others + if 120 % others > 0 { 1 } else { 0 }
+      }
+
+      if not link.tags.is_empty() { links.push(link) }
+    }
+  }
+
+  links
+}
+
+// The lines that the brackets touch, as A B C C′ B′ A′ or as A B C A′ B′ C′.
+fn spelling(shape: Shape, links: [Link]) -> List<Int> {
+  seconds = links.map(link => link.second)
+  links.map(link => link.first) + if shape is :mirrored { seconds.reversed() } else { seconds }
+}
+
+// Every way to extend `start` with some of `rest`.
+fn arrangements(shape: Shape, start: List<Link>, rest: [Link]) -> List<List<Link>> {
+  var found: List<List<Link>> = [start]
+  for at, link in rest {
+    longer = start + [link]
+    order = spelling(shape, longer)
+    if every i in 1..order.size { order[i - 1] < order[i] } {
+      found.append(arrangements(shape, longer, rest[at + 1..]))
+    }
+  }
+
+  found
+}
+
+fn best(shape: Shape, candidates: [List<Link>], line_count: Int) -> List<Link> {
+  most = candidates.map(links => score(links)).max() else 0
+  candidates
+      .filter(links => score(links) == most)
+      .min_by(links => tie_order(shape, links, line_count))
+    else panic("no brackets is a candidate")
+}
+
+// The turn nearest the middle comes first, and then the earlier turn, earlier lines and a mirror's
+// wider brackets. An arrangement can turn in any gap between its halves.
+fn tie_order(shape: Shape, links: [Link], line_count: Int) -> List<Int> {
+  if links.is_empty() { return [] }
+  order = spelling(shape, links)
+  var turns = List<List<Int>>()
+  for gap in order[links.size - 1] + 1..=order[links.size] {
+    turns.push([(2 * gap - line_count).abs(), gap])
+  }
+
+  var key = turns.sorted()[0]
+  for link in links {
+    key.extend([link.first, if shape is :mirrored { -link.second } else { link.second }])
+  }
+
+  key
+}
