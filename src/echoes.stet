@@ -10,10 +10,30 @@ pub data Echo { pair: Pair, tags: List<Text>, points: Int }
 // What a tag on just two lines is worth. It divides evenly for tags on up to seven lines.
 pub const full_points = 120
 
+// How many lines carry the tag.
+pub spec fn carriers(lines: [Line], tag: Text) -> Int { lines.count(line => line.tags.has(tag)) }
+
+// The README's formula: 120 points, divided by the number of other lines and rounded up.
+spec fn worth(line_count: Int) -> Int {
+  claim result >= 0
+
+  others = line_count - 1
+  if others < 1 { 0 } else { (120 + others - 1) / others }
+}
+
+pub spec fn shared_tags(a: Line, b: Line) -> [Text] { a.tags.filter(tag => b.tags.has(tag)) }
+
+// What two lines of the passage earn, going only by their tags.
+pub spec fn earned(lines: [Line], pair: Pair) -> Int {
+  if pair.first >= lines.size or pair.second >= lines.size { return 0 }
+  shared_tags(lines[pair.first], lines[pair.second]).sum(tag => worth(carriers(lines, tag)))
+}
+
 // A line's tag is shared out among the other lines that it could be paired with.
 pub fn tag_points(line_count: Size) -> Int {
   require line_count >= 2
   claim 1 <= result <= full_points
+  claim result == worth(line_count)
 
   full_points.ceil_div(line_count - 1)
 }
@@ -24,8 +44,36 @@ pub proof fn rarer_tags_weigh_more(rare: Size, common: Size) {
   claim if rare <= 12 { tag_points(rare) > tag_points(common) }
 }
 
+// In any passage, an echo on one tag never outscores an echo that has a tag as rare or rarer.
+pub proof fn a_commoner_echo_never_wins(lines: [Line], rare: Echo, common: Echo, tag: Text) {
+  require is_echo(lines, rare) and is_echo(lines, common)
+  require rare.tags.has(tag) and common.tags.size == 1
+  require carriers(lines, tag) <= carriers(lines, common.tags[0])
+  claim rare.points >= common.points
+
+  other = common.tags[0]
+  prove lines[rare.pair.first].tags.has(tag) and lines[rare.pair.second].tags.has(tag)
+  shared_tag_has_two_carriers(lines, rare.pair, tag)
+  prove worth(carriers(lines, tag)) >= worth(carriers(lines, other))
+  prove common.points == worth(carriers(lines, other))
+  prove rare.points >= worth(carriers(lines, tag))
+}
+
+proof fn shared_tag_has_two_carriers(lines: [Line], pair: Pair, tag: Text) {
+  require pair.first < pair.second < lines.size
+  require lines[pair.first].tags.has(tag) and lines[pair.second].tags.has(tag)
+  claim carriers(lines, tag) >= 2
+
+  prove carriers(lines, tag)
+    == carriers(lines[..pair.second], tag) + carriers(lines[pair.second..], tag)
+  prove carriers(lines[..pair.second], tag) >= 1
+  prove carriers(lines[pair.second..], tag) >= 1
+}
+
 // Returns how many lines carry each tag, with the tags in order of first use.
 pub fn count_tags(lines: [Line]) -> Map<Text, Int> {
+  claim every tag: Text { (result.get(tag) else 0) == carriers(lines, tag) }
+
   var counts = Map<Text, Int>()
   for line in lines {
     for tag in line.tags { counts.increment(tag) }
@@ -34,11 +82,14 @@ pub fn count_tags(lines: [Line]) -> Map<Text, Int> {
   counts
 }
 
-// The echo is between two lines of the passage, and names the tags that both carry and no others.
+// The echo is between two lines of the passage, names the tags that both carry and no others, and
+// has the points that they earn.
 pub spec fn is_echo(lines: [Line], echo: Echo) -> Bool {
   Pair { first, second } = echo.pair
   first < second < lines.size
     and echo.tags.size > 0
+    and echo.tags == shared_tags(lines[first], lines[second])
+    and echo.points == earned(lines, echo.pair)
     and (every tag in echo.tags { lines[first].tags.has(tag) and lines[second].tags.has(tag) })
     and (every tag in lines[first].tags {
       if lines[second].tags.has(tag) { echo.tags.has(tag) }
@@ -77,10 +128,17 @@ pub fn find(lines: [Line]) -> List<Echo> {
   counts = count_tags(lines)
   var echoes = List<Echo>()
   for first in 0..lines.size {
+    invariant every echo in echoes { is_echo(lines, echo) }
+
     for second in first + 1..lines.size {
+      invariant every echo in echoes { is_echo(lines, echo) }
+
       tags = lines[first].tags.filter(tag => lines[second].tags.has(tag))
       if tags.is_empty() { continue }
       points = tags.sum(tag => tag_points(counts[tag]))
+      prove tags == shared_tags(lines[first], lines[second])
+      prove points == tags.sum(tag => worth(carriers(lines, tag)))
+      prove is_echo(lines, Echo { pair: Pair { first, second }, tags, points })
       echoes.push(Echo { pair: Pair { first, second }, tags, points })
     }
   }

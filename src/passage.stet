@@ -7,11 +7,18 @@
 // Tags have a row of their own, so that no character in a line's wording has a special meaning.
 import unicode
 
-pub data Line {
-  number: Text,  // A label such as 12 or 9:6a. It plays no part in the order of the lines.
-  wording: Text,
-  tags: List<Text> = [],  // Each is spelled as it was on its first use in the passage.
+pub type Line {
+  // A label such as 12 or 9:6a. It plays no part in the order of the lines.
+  pub readonly number: Text,
+  pub readonly wording: Text,
+  pub readonly tags: List<Text> = [],  // Each is spelled as it was on its first use in the passage.
 }
+  // A tag that was typed twice would be counted as two lines, and scored twice.
+  claim every tag in @tags { @tags.count_of(tag) == 1 }
+
+pub fn Line.new(number: Str, wording: Str) -> Line { Line { number, wording } }
+
+pub fn Line.add_tag(edit self, tag: Str) { @tags.push_unique(tag) }
 
 pub data Passage { title: Text?, lines: List<Line> }
 
@@ -67,7 +74,7 @@ fn Reader.add_line(edit self, row: Str) {
   wording = unicode.trim(rest)
   if wording.is_empty() { fail Mistake.no_wording }
   if not @numbers.add(number) { fail Mistake.repeated_number }
-  @passage.lines.push(Line { number, wording })
+  @passage.lines.push(Line(number, wording))
 }
 
 fn Reader.add_tags(edit self, list: Str) {
@@ -75,9 +82,7 @@ fn Reader.add_tags(edit self, list: Str) {
   for part in unicode.split_where(list, c => is_comma(c)) {
     tag = unicode.words(part).join(" ")
     key = tag_key(tag)
-    if not key.is_empty() {
-      _ = line.tags.push_unique(@spellings.get_or_insert(key, tag))
-    }
+    if not key.is_empty() { line.add_tag(@spellings.get_or_insert(key, tag)) }
   }
 }
 

@@ -9,8 +9,12 @@ pub fn lines_of(scheme: Str) -> List<Line> {
   var lines = List<Line>()
   for word in scheme.words() {
     number = "{lines.size + 1}"
-    tags: List<Text> = word.chars.filter(c => c != '.').map(c => "{c}")
-    lines.push(Line { number, wording: "line {number}", tags })
+    var line = Line(number, "line {number}")
+    for c in word.chars {
+      if c != '.' { line.add_tag("{c}") }
+    }
+
+    lines.push(line)
   }
 
   lines

@@ -19,9 +19,7 @@ fn Drawing.texts(self, style: Style) -> List<Text> { @captions(style).map(captio
 
 test "the wording goes down the sheet unchanged and in order" (wordings: List<Text>) {
   var lines = List<Line>()
-  for at, wording in wordings {
-    lines.push(Line { number: "{at}", wording: wording.repeat(9) })
-  }
+  for at, wording in wordings { lines.push(Line("{at}", wording.repeat(9))) }
 
   sheet = sheet_of(lines)
   expect sheet.texts(:wording).join("") == lines.map(line => line.wording).join("")
@@ -33,7 +31,7 @@ test "the wording goes down the sheet unchanged and in order" (wordings: List<Te
 }
 
 test "markup in the wording is shown as text" {
-  svg = sheet_of([Line { number: "1", wording: "<script>a &  b" }]).svg()
+  svg = sheet_of([Line("1", "<script>a &  b")]).svg()
   expect svg.contains(">&lt;script&gt;a &amp;  b</text>")
 }
 
@@ -196,9 +194,8 @@ test "each listed echo is also an arc between its lines" (scheme: Scheme, shape:
 }
 
 test "most of the wording sets the sheet's direction, and a line in another script keeps its own" {
-  sheet =
-    sheet_of([Line { number: "1", wording: "שלום עליכם" }, Line { number: "2א", wording: "Amen." }])
+  sheet = sheet_of([Line("1", "שלום עליכם"), Line("2א", "Amen.")])
   expect sheet.direction == :rtl
   expect sheet.captions(:wording).map(row => row.direction) == [:rtl, :ltr]
-  expect listed_numbers([Line { number: "2א", wording: "a" }]) == ["\u{2068}2א\u{2069}"]
+  expect listed_numbers([Line("2א", "a")]) == ["\u{2068}2א\u{2069}"]
 }
