@@ -104,6 +104,30 @@ pub spec fn joins(echoes: [Echo], first: Int, second: Int) -> Bool {
   any echo in echoes { echo.pair.first == first and echo.pair.second == second }
 }
 
+// Any two lines that share a tag have an echo in the list.
+pub spec fn covers(lines: [Line], echoes: [Echo]) -> Bool {
+  every first in 0..lines.size {
+    every second in first + 1..lines.size {
+      if share_a_tag(lines[first], lines[second]) { joins(echoes, first, second) }
+    }
+  }
+}
+
+// Two lines have only one echo, so a list that covers the passage has every echo that there is.
+pub proof fn no_echo_is_missed(lines: [Line], found: [Echo], echo: Echo) {
+  require covers(lines, found) and every other in found { is_echo(lines, other) }
+  require is_echo(lines, echo)
+  claim found.has(echo)
+
+  prove lines[echo.pair.first].tags.has(echo.tags[0])
+    and lines[echo.pair.second].tags.has(echo.tags[0])
+  prove share_a_tag(lines[echo.pair.first], lines[echo.pair.second])
+  prove joins(found, echo.pair.first, echo.pair.second)
+  prove every other in found {
+    if other.pair == echo.pair { other == echo }
+  }
+}
+
 // The echoes are in order of their first lines and then their second, so no pair comes twice.
 pub spec fn in_order(echoes: [Echo]) -> Bool {
   every j in 0..echoes.size {
@@ -119,11 +143,7 @@ spec fn is_before(a: Pair, b: Pair) -> Bool {
 pub fn find(lines: [Line]) -> List<Echo> {
   claim in_order(result)
   claim every echo in result { is_echo(lines, echo) }
-  claim every first in 0..lines.size {
-    every second in first + 1..lines.size {
-      if share_a_tag(lines[first], lines[second]) { joins(result, first, second) }
-    }
-  }
+  claim covers(lines, result)
 
   counts = count_tags(lines)
   var echoes = List<Echo>()

@@ -1,6 +1,6 @@
 // Compares the two arrangements of a passage, chooses one to draw, and keeps what it leaves out.
-import ./echoes { Echo, is_echo, joins, share_a_tag }
-import ./passage { Passage }
+import ./echoes { Echo, covers, is_echo, joins, share_a_tag }
+import ./passage { Line, Passage }
 import ./patterns { Arrangement, Grid, Shape, forms, total }
 
 // Everything that the sheet reports.
@@ -19,6 +19,26 @@ pub type Study {
   claim forms(@chosen.shape, @chosen.brackets) and forms(@other.shape, @other.brackets)
   claim @chosen.shape != @other.shape
   claim @chosen.points == total(@chosen.brackets) and @other.points == total(@other.brackets)
+  // The comparison is fair.
+  claim is_unbeaten(@passage.lines, @chosen.shape, @chosen.points)
+  claim is_unbeaten(@passage.lines, @other.shape, @other.points)
+  // No echo is hidden.
+  claim every first in 0..@passage.lines.size {
+    every second in first + 1..@passage.lines.size {
+      if share_a_tag(@passage.lines[first], @passage.lines[second]) {
+        joins(@chosen.brackets, first, second) or joins(@left_out, first, second)
+      }
+    }
+  }
+
+// No way to arrange the passage's echoes in this shape scores more than `points`.
+spec fn is_unbeaten(lines: [Line], shape: Shape, points: Int) -> Bool {
+  every rival: [Echo] {
+    if forms(shape, rival) and (every echo in rival { is_echo(lines, echo) }) {
+      total(rival) <= points
+    }
+  }
+}
 
 // Chooses the arrangement with more points, unless the scholar has asked for a shape.
 pub fn Study.new(passage: Passage, wanted: Shape?) -> Study {
@@ -26,19 +46,6 @@ pub fn Study.new(passage: Passage, wanted: Shape?) -> Study {
   claim match wanted {
     some(shape) => result.chosen.shape == shape
     none => result.chosen.points >= result.other.points
-  }
-
-  claim every best in [result.chosen, result.other] {
-    Grid.new(passage.lines.size, echoes.find(passage.lines)).is_unbeaten(best.shape, best.points)
-  }
-
-  // No echo is hidden.
-  claim every first in 0..passage.lines.size {
-    every second in first + 1..passage.lines.size {
-      if share_a_tag(passage.lines[first], passage.lines[second]) {
-        joins(result.chosen.brackets, first, second) or joins(result.left_out, first, second)
-      }
-    }
   }
 
   grid = Grid.new(passage.lines.size, echoes.find(passage.lines))
@@ -49,6 +56,8 @@ pub fn Study.new(passage: Passage, wanted: Shape?) -> Study {
     :parallel => (parallel, mirrored)
   }
 
+  proof grid_is_fair(passage.lines, grid, chosen.shape, chosen.points)
+  proof grid_is_fair(passage.lines, grid, other.shape, other.points)
   left_out = grid.echoes.filter(echo => not chosen.brackets.has(echo))
   Study { passage, chosen, other, left_out }
 }
@@ -61,6 +70,19 @@ fn best_of_each(grid: Grid) -> (Arrangement, Arrangement) {
   single = grid.best_single(:mirrored)
   if max(mirrored.points, parallel.points) > single.points { return (mirrored, parallel) }
   (single, grid.best_single(:parallel))
+}
+
+// A grid that has all of the passage's echoes leaves no rival out of the search.
+proof fn grid_is_fair(lines: [Line], grid: Grid, shape: Shape, points: Int) {
+  require covers(lines, grid.echoes) and every echo in grid.echoes { is_echo(lines, echo) }
+  require grid.is_unbeaten(shape, points)
+  claim is_unbeaten(lines, shape, points)
+
+  prove every echo: Echo {
+    if is_echo(lines, echo) { grid.echoes.has(echo) }
+  } by {
+    echoes.no_echo_is_missed(lines, grid.echoes, echo)
+  }
 }
 
 // Whatever "nested" is taken to mean, a reader never sees two mirrored brackets cross or touch.
