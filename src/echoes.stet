@@ -59,6 +59,14 @@ pub proof fn a_commoner_echo_never_wins(lines: [Line], rare: Echo, common: Echo,
   prove rare.points >= worth(carriers(lines, tag))
 }
 
+pub proof fn an_echo_earns_points(lines: [Line], echo: Echo) {
+  require is_echo(lines, echo)
+  claim echo.points >= 1
+
+  shared_tag_has_two_carriers(lines, echo.pair, echo.tags[0])
+  prove worth(carriers(lines, echo.tags[0])) >= 1
+}
+
 proof fn shared_tag_has_two_carriers(lines: [Line], pair: Pair, tag: Text) {
   require pair.first < pair.second < lines.size
   require lines[pair.first].tags.has(tag) and lines[pair.second].tags.has(tag)

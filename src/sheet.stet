@@ -39,6 +39,13 @@ pub fn draw(study: Study, wanted: Direction? = none) -> Drawing {
 }
 
 fn headline(study: Study) -> Text {
+  // A reader who quotes the opening words quotes the verdict.
+  spec verdict = study.verdict()
+  claim result.starts_with("No pattern") == (verdict is :no_echoes | :single_echo)
+  claim result.starts_with("The two patterns tie") == (verdict is :tie)
+  claim result.starts_with("The mirrored pattern is stronger") == (verdict is :stronger(:mirrored))
+  claim result.starts_with("The parallel pattern is stronger") == (verdict is :stronger(:parallel))
+
   drawn = study.chosen.shape
   match study.verdict() {
     :no_echoes => "No pattern: no two lines share a tag."

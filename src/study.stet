@@ -22,6 +22,10 @@ pub type Study {
   // The comparison is fair.
   claim is_unbeaten(@passage.lines, @chosen.shape, @chosen.points)
   claim is_unbeaten(@passage.lines, @other.shape, @other.points)
+  // Several brackets are only shown if one of the shapes beats every single echo.
+  claim if max(@chosen.brackets.size, @other.brackets.size) > 1 {
+    beats_every_echo(@passage.lines, max(@chosen.points, @other.points))
+  }
   // No echo is hidden.
   claim every first in 0..@passage.lines.size {
     every second in first + 1..@passage.lines.size {
@@ -40,12 +44,19 @@ spec fn is_unbeaten(lines: [Line], shape: Shape, points: Int) -> Bool {
   }
 }
 
+spec fn beats_every_echo(lines: [Line], points: Int) -> Bool {
+  every echo: Echo {
+    if is_echo(lines, echo) { echo.points < points }
+  }
+}
+
 // Chooses the arrangement with more points, unless the scholar has asked for a shape.
 pub fn Study.new(passage: Passage, wanted: Shape?) -> Study {
   claim result.passage == passage
   claim match wanted {
     some(shape) => result.chosen.shape == shape
-    none => result.chosen.points >= result.other.points
+    none => result.chosen.points > result.other.points
+      or (result.chosen.points == result.other.points and result.chosen.shape == :mirrored)
   }
 
   grid = Grid.new(passage.lines.size, echoes.find(passage.lines))
@@ -54,6 +65,12 @@ pub fn Study.new(passage: Passage, wanted: Shape?) -> Study {
   (chosen, other) = match wanted else stronger {
     :mirrored => (mirrored, parallel)
     :parallel => (parallel, mirrored)
+  }
+
+  prove every echo: Echo {
+    if is_echo(passage.lines, echo) { grid.echoes.has(echo) }
+  } by {
+    echoes.no_echo_is_missed(passage.lines, grid.echoes, echo)
   }
 
   proof grid_is_fair(passage.lines, grid, chosen.shape, chosen.points)
@@ -102,13 +119,87 @@ pub type Verdict =
   | stronger(Shape)
 
 pub fn Study.verdict(self) -> Verdict {
+  // At most one of these cases is true of a passage, and so they settle its verdict.
+  spec lines = @passage.lines
+  claim match result {
+    :no_echoes => every first in 0..lines.size {
+      every second in first + 1..lines.size { not share_a_tag(lines[first], lines[second]) }
+    }
+    :single_echo => @chosen.brackets.size == 1
+      and is_unbeaten(lines, :mirrored, @chosen.brackets[0].points)
+      and is_unbeaten(lines, :parallel, @chosen.brackets[0].points)
+    :tie => @chosen.points == @other.points
+      and @chosen.brackets.size > 0
+      and beats_every_echo(lines, @chosen.points)
+    :stronger(shape) => if shape == @chosen.shape {
+      @chosen.points > @other.points
+    } else {
+      @other.points > @chosen.points
+    }
+  }
+
   if @chosen.points > @other.points { return :stronger(@chosen.shape) }
   if @other.points > @chosen.points { return :stronger(@other.shape) }
+  prove every echo in @chosen.brackets + @other.brackets + @left_out {
+    1 <= echo.points <= @chosen.points
+  } by {
+    one_echo_is_a_rival(lines, @chosen.shape, @chosen.points, echo)
+  }
+
   match max(@chosen.brackets.size, @other.brackets.size) {
     0 => :no_echoes
     1 => :single_echo
     else => :tie
   }
+}
+
+// The sheet never finds a pattern, or calls a tie, on the strength of one bracket.
+pub proof fn a_pattern_takes_two_brackets(study: Study) {
+  claim if study.verdict() == :tie {
+    study.chosen.brackets.size >= 2 and study.other.brackets.size >= 2
+  }
+
+  claim if study.verdict() == :stronger(study.chosen.shape) { study.chosen.brackets.size >= 2 }
+  claim if study.verdict() == :stronger(study.other.shape) { study.other.brackets.size >= 2 }
+
+  prove if study.chosen.brackets.size == 1 { study.chosen.points <= study.other.points } by {
+    one_echo_is_a_rival(
+      study.passage.lines,
+      study.other.shape,
+      study.other.points,
+      study.chosen.brackets[0],
+    )
+  }
+
+  prove if study.other.brackets.size == 1 { study.other.points <= study.chosen.points } by {
+    one_echo_is_a_rival(
+      study.passage.lines,
+      study.chosen.shape,
+      study.chosen.points,
+      study.other.brackets[0],
+    )
+  }
+
+  prove is_unbeaten(study.passage.lines, study.chosen.shape, study.chosen.points)
+
+  no_score_is_negative(study.passage.lines, study.chosen.shape, study.chosen.points)
+  no_score_is_negative(study.passage.lines, study.other.shape, study.other.points)
+}
+
+proof fn no_score_is_negative(lines: [Line], shape: Shape, points: Int) {
+  require is_unbeaten(lines, shape, points)
+  claim points >= 0
+
+  prove forms(shape, []) and total([]) == 0
+}
+
+// One echo by itself is an arrangement of either shape.
+proof fn one_echo_is_a_rival(lines: [Line], shape: Shape, points: Int, echo: Echo) {
+  require is_unbeaten(lines, shape, points) and is_echo(lines, echo)
+  claim 1 <= echo.points <= points
+
+  echoes.an_echo_earns_points(lines, echo)
+  prove forms(shape, [echo]) and total([echo]) == echo.points
 }
 
 pub fn Study.echo_count(self) -> Int { @chosen.brackets.size + @left_out.size }
