@@ -42,8 +42,14 @@ type Reader {
 }
 
 pub fn parse(input: [u8]) -> Passage {
+  // Each numbered row becomes one line, in the file's order, and nothing else does.
+  claim if succeeds { written(result.lines) == lines_in(input) }
+
   var reader = Reader {}
-  for index, row in input.split('\n').list() {
+  rows = input.split('\n').list()
+  for index, row in rows {
+    invariant written(reader.passage.lines) == rows[..index].flat_map(done => lines_on(done))
+
     reader.read_row(row) catch mistake { fail ReadError.bad_row(index + 1, mistake) }
   }
 
@@ -52,11 +58,15 @@ pub fn parse(input: [u8]) -> Passage {
 }
 
 fn Reader.read_row(edit self, bytes: [u8]) {
+  claim if succeeds {
+    written(@passage.lines) == written(old @passage.lines) + lines_on(bytes)
+  }
+
   text = (bytes.strip_suffix("\r") else bytes).utf8() else fail Mistake.not_utf8
   if text.chars.any(c => is_unprintable(c)) { fail Mistake.unprintable }
 
   // Editors put byte-order marks and direction marks at the start of a row, where nobody sees them.
-  (_, row) = unicode.split_prefix_where(text, c => is_invisible(c))
+  (_, row) = split_run(text, :invisible)
   first = row.chars.first() else return
   if first == '#' { return }
   if unicode.is_digit(first) { return @add_line(row) }
@@ -70,7 +80,11 @@ fn Reader.read_row(edit self, bytes: [u8]) {
 }
 
 fn Reader.add_line(edit self, row: Str) {
-  (number, rest) = unicode.split_prefix_where(row, c => not c.is_space())
+  claim if succeeds {
+    written(@passage.lines) == written(old @passage.lines) + [cut_up(row)]
+  }
+
+  (number, rest) = split_run(row, :unspaced)
   wording = unicode.trim(rest)
   if wording.is_empty() { fail Mistake.no_wording }
   if not @numbers.add(number) { fail Mistake.repeated_number }
@@ -78,6 +92,8 @@ fn Reader.add_line(edit self, row: Str) {
 }
 
 fn Reader.add_tags(edit self, list: Str) {
+  claim written(@passage.lines) == written(old @passage.lines)
+
   edit line = @passage.lines.last() else fail Mistake.early_tags
   for part in unicode.split_where(list, c => is_comma(c)) {
     tag = unicode.words(part).join(" ")
@@ -90,6 +106,30 @@ fn Reader.set_title(edit self, value: Str) {
   if @passage.title is not none { fail Mistake.second_title }
   title = unicode.trim(value)
   if not title.is_empty() { @passage.title = title }
+}
+
+type Run = invisible | unspaced
+
+// Splits `text` after the run of characters that it starts with. The library's split_prefix_where
+// would do, but it has no claim about the characters that it takes.
+fn split_run(text: Str, run: Run) -> (Str, Str) {
+  claim result.0.bytes + result.1.bytes == text.bytes and result.1 == after_run(text, run)
+
+  var size = 0
+  for c in text.chars {
+    invariant 0 <= size <= text.size and text.is_boundary(size) and _rest == text[size..]
+    invariant after_run(_rest, run) == after_run(text, run)
+
+    is_in_run = match run {
+      :invisible => is_invisible(c)
+      :unspaced => not c.is_space()
+    }
+
+    if not is_in_run { break }
+    size += c.utf8_size()
+  }
+
+  (text[..size], text[size..])
 }
 
 // Two tags are the same if they differ only in case, in how an accent was typed, or in characters
@@ -111,4 +151,40 @@ fn is_invisible(c: Char) -> Bool { c.is_space() or unicode.is_default_ignorable(
 // XML can't hold these, and to drop or replace one would change the wording.
 fn is_unprintable(c: Char) -> Bool {
   (unicode.category(c) is :control and c != '\t') or c is '\u{fffe}' | '\u{ffff}'
+}
+
+// The rest of this file says what lines a file has, for the claims.
+
+pub spec data Written { number: List<u8>, wording: List<u8> }
+
+pub spec fn written(lines: [Line]) -> [Written] {
+  lines.map(line => Written { number: line.number.bytes, wording: line.wording.bytes })
+}
+
+pub spec fn lines_in(input: [u8]) -> [Written] { input.parts('\n').flat_map(row => lines_on(row)) }
+
+// A row has a line if the first thing to be seen on it is a digit.
+spec fn lines_on(bytes: [u8]) -> [Written] {
+  text = (bytes.strip_suffix("\r") else bytes).utf8() else return []
+  row = after_run(text, :invisible)
+  if row.chars.first() is some(first) and unicode.is_digit(first) { [cut_up(row)] } else { [] }
+}
+
+// The number runs to the first space, and the wording is all the rest, but for the space around it.
+spec fn cut_up(row: Str) -> Written {
+  rest = after_run(row, :unspaced)
+  Written { number: row.bytes[..row.size - rest.size], wording: unicode.trim(rest).bytes }
+}
+
+spec fn after_run(text: Str, run: Run) -> Str {
+  claim result.size <= text.size
+  decreases text.size
+
+  first = text.chars.first() else return text
+  is_in_run = match run {
+    :invisible => first.is_space() or unicode.is_default_ignorable(first)
+    :unspaced => not first.is_space()
+  }
+
+  if is_in_run { after_run(text[first.utf8_size()..], run) } else { text }
 }

@@ -50,3 +50,56 @@ test "any wording is read back exactly, or refused" (middle: Text) {
 
   expect read.lines == [Line { number: "1", wording }]
 }
+
+// One tag, in several of the ways that it could be typed.
+table Typed | text: Str             | tag: Str {
+  plain     | "café au lait"        | "coffee"
+  loud      | "CAFÉ AU LAIT"        | "coffee"
+  combining | "cafe\u{301} au lait" | "coffee"
+  marked    | "caf\u{ad}é au lait"  | "coffee"
+  bare      | "cafe au lait"        | "no accent"
+  pointed   | "דָּם"                  | "pointed"
+  unpointed | "דם"                  | "unpointed"
+  flagged   | "דם\u{200f}"          | "unpointed"
+}
+
+type Row = line | tags(List<Typed>) | comment | blank
+
+table Padding | text: Str {
+  bare        | ""
+  spaces      | " \t"
+  wide        | "\u{a0}\u{3000}"
+}
+
+test "a file of any rows is read back, with each tag on its own line" (
+  rows: List<(Row, Padding)>,
+  ends_in_cr: Bool,
+) {
+  var file = "0 first\n", expected = List<Line>(), spellings = Map<Text, Text>()
+  expected.push(Line("0", "first"))
+  for at, (row, padding) in rows {
+    pad = padding.text
+    file.add("{pad}\u{200e}")
+    match row {
+      :line => {
+        file.add("{at % 3}:{at}a {pad}word{pad}{at}")
+        expected.push(Line("{at % 3}:{at}a", "word{pad}{at}"))
+      }
+      :tags(tags) => {
+        file.add("tags:")
+        for typed in tags {
+          file.add("{pad}{typed.text.replace(" ", " {pad}")}{pad},")
+          spelling = spellings.get_or_insert(typed.tag, typed.text)
+          edit above = expected[expected.size - 1].tags
+          if not above.has(spelling) { above.push(spelling) }
+        }
+      }
+      :comment => file.add("# 1 tags: x")
+      :blank => {}
+    }
+
+    file.add(if ends_in_cr { "{pad}\r\n" } else { "{pad}\n" })
+  }
+
+  expect parse(file) == Passage { title: none, lines: expected }
+}
