@@ -53,3 +53,20 @@ pub fn small_schemes() -> List<Text> {
 
   schemes
 }
+
+// The same passage with tags so long that a bracket's label or a list's row has to wrap.
+pub fn with_long_tags(lines: [Line]) -> List<Line> {
+  lines.map(line => {
+    var longer = Line(line.number, line.wording)
+    for tag in line.tags {
+      longer.add_tag(match tag {
+        "a" => "the theme of a covenant that is made and broken and renewed"
+        "b" => "b".repeat(40)
+        "c" => "ברית עולם בין אלהים ובין כל נפש חיה"
+        else => tag
+      })
+    }
+
+    longer
+  })
+}

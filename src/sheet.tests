@@ -1,7 +1,7 @@
-import ./model
+import ./model { Link }
 import ./passage { Passage }
 import ./patterns { Shape }
-import ./samples { Scheme, generated_lines, lines_of }
+import ./samples { Scheme, generated_lines, lines_of, with_long_tags }
 
 fn sheet_of(lines: [Line], wanted: Shape? = none) -> Drawing {
   draw(Study.new(Passage { title: none, lines }, wanted))
@@ -198,4 +198,105 @@ test "most of the wording sets the sheet's direction, and a line in another scri
   expect sheet.direction == :rtl
   expect sheet.captions(:wording).map(row => row.direction) == [:rtl, :ltr]
   expect listed_numbers([Line("2א", "a")]) == ["\u{2068}2א\u{2069}"]
+}
+
+// A row of one of the lists, with its wrapped columns joined up again.
+data ListRow { tags: Text = "", points: Text = "", pairs: Text = "" }
+
+// Reads the list under the heading that starts with `heading`, as a reader would: by what is level
+// with what. Each row begins at its points.
+fn Drawing.list(self, heading: Str) -> List<ListRow> {
+  headings = @captions(:heading)
+  top = headings.first_where(found => found.text.starts_with(heading))?.at.y else return []
+  bottom = headings.first_where(found => found.at.y > top)?.at.y else @height
+  starts = @captions(:note).filter(note => top < note.at.y < bottom and note.at.x > margin)
+  var rows = starts.map(note => ListRow { points: note.text })
+  for cell in @captions(:listed_tags) + @captions(:listed_lines) {
+    if not (top < cell.at.y < bottom) { continue }
+    edit row = rows[starts.count(start => start.at.y <= cell.at.y) - 1]
+    if cell.style is :listed_tags { row.tags.add(cell.text) } else { row.pairs.add(cell.text) }
+  }
+
+  rows
+}
+
+fn expect_listed(sheet: Drawing, heading: Str, links: [Link]) {
+  var shown = List<Text>()
+  for row in sheet.list(heading) {
+    pairs = row.pairs.split(',').list()
+    expect row.points.ends_with(" each") == (pairs.size > 1)
+    for pair in pairs {
+      shown.push(
+        "{pair.trim().replace("\u{a0}", " ")}: {row.tags}: {row.points.trim_suffix(" each")}"
+      )
+    }
+  }
+
+  expected: List<Text> = links.map(
+    link => "{link.first + 1} & {link.second + 1}: {link.tags.join(", ")}: {link.points} points"
+  )
+  expect shown.sorted() == expected.sorted()
+
+  count: Text = match links.size {
+    0 => "none"
+    1 => "1 echo"
+    else => "{links.size} echoes"
+  }
+
+  expect sheet.texts(:heading).has("{heading}: {count}")
+}
+
+test "the scores and all three lists show the model's pairs, tags and points" (
+  scheme: Scheme,
+  wanted: Shape?,
+  are_tags_long: Bool,
+) {
+  lines = if are_tags_long {
+    with_long_tags(generated_lines(scheme))
+  } else {
+    generated_lines(scheme)
+  }
+
+  sheet = sheet_of(lines, wanted)
+  model.Outcome { shape, drawn, other, left_out, .. } = model.outcome(lines, wanted)
+  if drawn.is_empty() {
+    expect sheet.texts(:listed_lines).is_empty() and sheet.panels("bar").is_empty()
+    return
+  }
+
+  other_name = if shape is :mirrored { "parallel" } else { "mirrored" }
+  expect_listed(sheet, "In the {shape.name} pattern", drawn)
+  expect_listed(sheet, "Left out of it (dashed arcs)", left_out)
+  expect_listed(sheet, "For comparison, the best {other_name} pattern", other)
+
+  all_points = model.score(drawn + left_out)
+  echo_count = (drawn.size + left_out.size).with_noun("echo", "echoes")
+  expect sheet.texts(:note)[..4] == [
+    shape.name,
+    "{model.score(drawn)} of {all_points} points, {drawn.size} of {echo_count}",
+    other_name,
+    "{model.score(other)} of {all_points} points, {other.size} of {echo_count}",
+  ]
+  expect sheet.panels("bar").map(bar => bar.width)
+    == [300 * model.score(drawn) / all_points, 300 * model.score(other) / all_points]
+}
+
+test "left-out echoes are listed from the heaviest down" {
+  sheet = sheet_of(lines_of("xa xb xc cy b a y"))
+  expect sheet.list("Left out").map(row => (row.tags, row.points))
+    == [("y", "120 points"), ("x", "60 points each")]
+}
+
+test "a list's row that wraps loses no pair, and splits none" {
+  sheet = sheet_of(lines_of("a ".repeat(122)))
+  [row] = sheet.list("Left out") else panic("one tag makes one row")
+  expect row.points == "1 point each"
+  expect Set.of(row.pairs.split(',').map(pair => pair.trim())).size == 122 * 121 / 2 - 61
+  expect sheet.texts(:listed_lines).all(text => text.count("&") * 2 == text.count("\u{a0}"))
+}
+
+test "the title and the tags on only one line are shown" {
+  sheet = draw(Study.new(Passage { title: "Amos 5", lines: lines_of("ax b y a") }, none))
+  expect sheet.title == "Amos 5" and sheet.texts(:title) == ["Amos 5"]
+  expect sheet.texts(:note).has("x, b, y")
 }
