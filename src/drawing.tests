@@ -27,3 +27,12 @@ test "text runs away from the starting side, whichever way it's read" {
   expect svg_of(:rtl, english).contains(`x="90" y="6" direction="ltr" text-anchor="end"`)
   expect svg_of(:rtl, hebrew).contains(`x="90" y="6" direction="rtl" text-anchor="start"`)
 }
+
+test "text that ends at its point stays on the starting side of it" {
+  english: Mark = :caption(Caption { style: :number, at: upper, text: "1a", align: :end })
+  hebrew: Mark = :caption(Caption { style: :number, at: upper, text: "1א", align: :end })
+  expect svg_of(:ltr, english).contains(`direction="ltr" text-anchor="end"`)
+  expect svg_of(:ltr, hebrew).contains(`direction="rtl" text-anchor="start"`)
+  expect svg_of(:rtl, english).contains(`direction="ltr" text-anchor="start"`)
+  expect svg_of(:rtl, hebrew).contains(`direction="rtl" text-anchor="end"`)
+}

@@ -75,6 +75,87 @@ test "each arm of a bracket names the tags that both of its lines carry" (
   }
 }
 
+test "a label that wraps is whole, and stays between its arm and the line above" (
+  scheme: Scheme,
+  shape: Shape,
+) {
+  lines = with_long_tags(generated_lines(scheme))
+  sheet = sheet_of(lines, shape)
+  drawn = model.outcome(lines, shape).drawn
+  levels = sheet.captions(:number).map(number => number.at.y)
+  expect sheet.brackets().size == drawn.size
+  var labeled = 0
+  for index, link in drawn {
+    [tip, spine, _, bottom] =
+      sheet.brackets()[index].points else panic("a bracket has four corners")
+    expect (tip.y, bottom.y) == (levels[link.first], levels[link.second])
+    for line in [link.first, link.second] {
+      above = if line > 0 { levels[line - 1] + Style.wording.leading / 2 } else { 0 }
+      rows = sheet.captions(:tag).filter(row => above < row.at.y < levels[line])
+      expect rows.map(row => row.text).join("") == link.tags.join(", ")
+      for at, row in rows {
+        expect spine.x < row.at.x and row.at.x + Style.tag.width(row.text) < tip.x
+        if at > 0 { expect row.at.y == rows[at - 1].at.y + Style.tag.leading }
+      }
+
+      labeled += rows.size
+    }
+  }
+
+  expect labeled == sheet.captions(:tag).size
+}
+
+test "a long label is wrapped" {
+  label: List<Text> = ["the theme of a ", "covenant that is made ", "and broken and ", "renewed"]
+  expect sheet_of(with_long_tags(lines_of("a a"))).texts(:tag) == label + label
+}
+
+test "a bracket's two lines have the same letter, and the answer has a prime" (
+  scheme: Scheme,
+  shape: Shape,
+) {
+  lines = generated_lines(scheme)
+  sheet = sheet_of(lines, shape)
+  var expected = Map<Int, Text>()
+  for index, link in model.outcome(lines, shape).drawn {
+    letter = "ABCDEF"[index..index + 1]
+    expected[link.first] = letter
+    expected[link.second] = "{letter}′"
+  }
+
+  expect Map.of(sheet.captions(:letter), letter => (sheet.line_at(letter.at.y), letter.text))
+    == expected
+}
+
+test "the center is what's inside the innermost bracket, and a parallel's halves are parted" (
+  scheme: Scheme,
+  shape: Shape,
+) {
+  lines = generated_lines(scheme)
+  sheet = sheet_of(lines, shape)
+  drawn = model.outcome(lines, shape).drawn
+  panels = sheet.panels("center") + sheet.panels("second-half")
+  expect panels.size == min(drawn.size, 1)
+  panel = panels.first() else return
+  levels = sheet.captions(:number).map(number => number.at.y)
+  lines_above = levels.count(y => y < panel.corner.y)
+  lines_not_below = levels.count(y => y < panel.corner.y + panel.height)
+  inner = drawn[drawn.size - 1]
+  expect (panel.class, lines_above, lines_not_below) == match shape {
+    :mirrored => ("center", inner.first + 1, inner.second)
+    :parallel => ("second-half", drawn[0].second, drawn[0].second)
+  }
+}
+
+test "brackets are thinner and arcs fainter when they're worth less" {
+  // The tags are worth 120, 60 and 40 points.
+  sheet = sheet_of(lines_of("a b cx c b a b x c c"), :mirrored)
+  expect sheet.brackets().map(bracket => bracket.thickness) == [3, 2, 1]
+  opacities =
+    sheet.marks.filter_map(mark => if mark is :arc(arc) { arc.opacity_percent } else { none })
+  expect Set.of(opacities) == Set.of([100, 57, 43])
+}
+
 test "each mirrored bracket is drawn inside the one before" (scheme: Scheme) {
   brackets = sheet_of(generated_lines(scheme), :mirrored).brackets()
   for at in 1..brackets.size {
@@ -189,6 +270,7 @@ test "each listed echo is also an arc between its lines" (scheme: Scheme, shape:
     arcs.push("{sheet.line_at(arc.top.y) + 1}&{sheet.line_at(arc.bottom.y) + 1}")
   }
 
+  for end in sheet.captions(:arc_end) { expect end.text == "{sheet.line_at(end.at.y) + 1}" }
   listed: List<Text> = sheet.left_out().map(entry => entry.cut(' ').0)
   expect arcs.sorted() == listed.sorted()
 }
