@@ -5,6 +5,8 @@ import ./directions { Direction }
 import ./drawing { Arc, Caption, Mark, Panel, Point, Stroke, Style, gray }
 import ./echoes { Echo }
 import ./outline { End, Place, Turn }
+import ./passage { Line, written }
+import ./reading { go_down, numbered, passage_rows, spell, spoken }
 import ./study { Study }
 
 const indent = 30
@@ -94,7 +96,9 @@ fn bulge(echo: Echo) -> Int {
 }
 
 // Where a line is down the sheet. `y` is the middle of its first row, where its bracket meets it.
-data Band { top: Int, y: Int, bottom: Int }
+data Band { top: Int, y: Int, bottom: Int, rows: List<Text> }
+
+spec fn Band.last_y(self) -> Int { @y + max(@rows.size - 1, 0) * Style.wording.leading }
 
 // Adds the figure's marks from `top` down, and returns where it ends.
 pub fn Plan.draw(
@@ -104,44 +108,96 @@ pub fn Plan.draw(
   top: Int,
   edit marks: List<Mark>,
 ) -> Int {
+  proved require passage_rows(marks).is_empty()
+  claim spell(passage_rows(marks), written(study.passage.lines)) and go_down(passage_rows(marks))
+
   turn = outline.turn(study.chosen)
   bands = @bands(study, turn, top)
   if turn is some(place) { @draw_turn(study, place, bands, edit marks) }
   for index, bracket in study.chosen.brackets { @draw_bracket(index, bracket, bands, edit marks) }
   @draw_left_out(study, bands, edit marks)
   for at, line in study.passage.lines {
-    y = bands[at].y
-    number_at = Point { x: @numbers_end, y }
-    marks.push(:caption(Caption {
-      style: :number,
-      at: number_at,
-      text: line.number,
-      color: gray,
-      align: :end,
-    }))
-
-    x = @wording_start + @places[at].depth * indent
-    direction = directions.of_text(line.wording, sheet_direction)
-    for row, text in wording_rows(line.wording) {
-      row_at = Point { x, y: y + row * Style.wording.leading }
-      marks.push(:caption(Caption { style: :wording, at: row_at, text, direction }))
+    invariant spell(passage_rows(marks), written(study.passage.lines[..at]))
+    invariant go_down(passage_rows(marks))
+    invariant if passage_rows(marks).last() is some(last) {
+      at > 0 and last.at.y <= bands[at - 1].last_y()
     }
+
+    captions = @line_captions(line, @places[at].depth, bands[at], sheet_direction)
+    marks.append(captions)
   }
 
   bands.last()?.bottom else top
 }
 
+// A line's number, and then its rows of wording.
+fn Plan.line_captions(
+  self,
+  line: Line,
+  depth: Size,
+  band: Band,
+  sheet_direction: Direction,
+) -> List<Mark> {
+  spec rows = passage_rows(result)
+  claim rows.flat_map(row => spoken(row))
+    == numbered(line.number.bytes) + band.rows.flat_map(row => row.bytes)
+  claim go_down(rows) and rows.size > 0 and rows[0].style == :number and rows[0].at.y == band.y
+  claim rows[rows.size - 1].at.y == band.last_y()
+
+  number_at = Point { x: @numbers_end, y: band.y }
+  var marks = List<Mark>()
+  marks.push(:caption(Caption {
+    style: :number,
+    at: number_at,
+    text: line.number,
+    color: gray,
+    align: :end,
+  }))
+
+  x = @wording_start + depth * indent
+  direction = directions.of_text(line.wording, sheet_direction)
+  for row, text in band.rows {
+    spec done = passage_rows(marks)
+
+    invariant done.flat_map(caption => spoken(caption))
+      == numbered(line.number.bytes) + band.rows[..row].flat_map(part => part.bytes)
+    invariant go_down(done)
+      and done.size == row + 1
+      and done[0].style == :number
+      and done[0].at.y == band.y
+    invariant if row > 0 {
+      done[row].style == :wording and done[row].at.y == band.y + (row - 1) * Style.wording.leading
+    }
+
+    row_at = Point { x, y: band.y + row * Style.wording.leading }
+    marks.push(:caption(Caption { style: :wording, at: row_at, text, direction }))
+  }
+
+  marks
+}
+
 fn Plan.bands(self, study: Study, turn: Turn?, start: Int) -> List<Band> {
+  claim result.size == study.passage.lines.size
+  claim every at, band in result {
+    band.rows.flat_map(row => row.bytes) == study.passage.lines[at].wording.bytes
+  }
+
+  claim every at in 1..result.size { result[at - 1].last_y() < result[at].y }
+
   half_height = (Style.wording.leading + gap) / 2
   var bands = List<Band>(), top = start
   for at, line in study.passage.lines {
+    invariant bands.size == at
+    invariant if at > 0 { bands[at - 1].last_y() < top + half_height }
+
     if turn == :above(at) { top += turn_height }
 
     // Tags stack up above the arm, and push the line down if there are many.
     tag_count = @places[at].end.map(end => tag_rows(study.chosen.brackets[end.index]).size) else 0
     y = top + max(half_height, tag_count * Style.tag.leading + 8)
-    bottom = y + (wording_rows(line.wording).size - 1) * Style.wording.leading + half_height
-    bands.push(Band { top, y, bottom })
+    rows = wording_rows(line.wording)
+    bottom = y + (rows.size - 1) * Style.wording.leading + half_height
+    bands.push(Band { top, y, bottom, rows })
     top = bottom
   }
 
@@ -149,6 +205,8 @@ fn Plan.bands(self, study: Study, turn: Turn?, start: Int) -> List<Band> {
 }
 
 fn Plan.draw_bracket(self, index: Size, bracket: Echo, bands: [Band], edit marks: List<Mark>) {
+  claim passage_rows(marks) == passage_rows(old marks)
+
   spine = @numbers_end + 2 * gap + index * @spine_step
   tip = @letter_start + index * indent
   top = bands[bracket.pair.first].y
@@ -169,6 +227,8 @@ fn Plan.draw_bracket(self, index: Size, bracket: Echo, bands: [Band], edit marks
 
 // Draws the tags and the letter on one arm of a bracket.
 fn Plan.draw_end(self, end: End, bracket: Echo, y: Int, edit marks: List<Mark>) {
+  claim passage_rows(marks) == passage_rows(old marks)
+
   color = bracket_color(end.index)
   shift = end.index * indent
   rows = tag_rows(bracket)
@@ -191,6 +251,8 @@ fn Plan.draw_end(self, end: End, bracket: Echo, y: Int, edit marks: List<Mark>) 
 
 // Shades the lines at the center, or rules off the place where the passage turns between two lines.
 fn Plan.draw_turn(self, study: Study, turn: Turn, bands: [Band], edit marks: List<Mark>) {
+  claim passage_rows(marks) == passage_rows(old marks)
+
   (class, text) = match study.chosen.shape {
     :mirrored => ("center", "center")
     :parallel => ("second-half", "second half")
@@ -219,6 +281,8 @@ fn Plan.draw_turn(self, study: Study, turn: Turn, bands: [Band], edit marks: Lis
 }
 
 fn Plan.draw_left_out(self, study: Study, bands: [Band], edit marks: List<Mark>) {
+  claim passage_rows(marks) == passage_rows(old marks)
+
   var touched = Set<Size>()
   for echo in study.left_out {
     top = Point { x: @arcs_start, y: bands[echo.pair.first].y }

@@ -2,8 +2,10 @@
 import cli
 import io
 import ./directions { Direction }
+import ./drawing { Drawing }
 import ./passage
 import ./patterns { Shape }
+import ./reading { go_down, passage_rows, spell }
 import ./sheet
 import ./study { Study }
 
@@ -19,6 +21,14 @@ Options is cli.Cli {
   file as "FILE", out as "-o --out FILE", pattern as "--pattern", direction as "--direction"
 }
 
+fn sheet_for(input: [u8], options: Options) -> Drawing {
+  // The sheet has the file's own numbers and wording, from top to bottom in the file's order.
+  claim if succeeds { spell(passage_rows(result.marks), passage.lines_in(input)) }
+  claim if succeeds { go_down(passage_rows(result.marks)) }
+
+  sheet.draw(Study.new(passage.parse(input), options.pattern), options.direction)
+}
+
 fn run(options: Options) {
   if options.file?.path() is some(source)
       and options.out is some(out)
@@ -27,7 +37,7 @@ fn run(options: Options) {
   }
 
   input = io.reader_or_stdin(options.file?.path()).read_all()
-  svg = sheet.draw(Study.new(passage.parse(input), options.pattern), options.direction).svg()
+  svg = sheet_for(input, options).svg()
   io.save_or_print(options.out?.path(), add => add(svg))
 }
 

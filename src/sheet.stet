@@ -3,8 +3,9 @@ import ./directions { Direction }
 import ./drawing { Caption, Drawing, Mark, Panel, Point, Stroke, Style, gray, hairline, ink }
 import ./echoes { Echo, full_points }
 import ./figure
-import ./passage { Line }
+import ./passage { Line, written }
 import ./patterns { Arrangement }
+import ./reading { go_down, passage_rows, spell }
 import ./study { Study }
 
 const margin = 40
@@ -19,6 +20,9 @@ const tags_width = 200
 type Page { content_width: Int, y: Int = margin, marks: List<Mark> = [] }
 
 pub fn draw(study: Study, wanted: Direction? = none) -> Drawing {
+  claim spell(passage_rows(result.marks), written(study.passage.lines))
+  claim go_down(passage_rows(result.marks))
+
   direction = wanted else directions.of_passage(study.passage.lines.map(line => line.wording))
   title = study.passage.title else "Passage structure"
   plan = figure.Plan.new(study, margin)
@@ -59,6 +63,8 @@ fn headline(study: Study) -> Text {
 
 // Each bar is measured against all the echoes, so that a narrow or a thin win looks like one.
 fn Page.add_comparison(edit self, study: Study) {
+  claim passage_rows(@marks) == passage_rows(old @marks)
+
   @add_paragraph(:heading, headline(study), ink)
   if study.echo_count() == 0 { return }
 
@@ -68,6 +74,8 @@ fn Page.add_comparison(edit self, study: Study) {
 }
 
 fn Page.add_bar(edit self, study: Study, arrangement: Arrangement, color: Str) {
+  claim passage_rows(@marks) == passage_rows(old @marks)
+
   all_points = study.all_points()
   corner = Point { x: margin + bar_start, y: @y + 4 }
   track = Panel { class: "track", corner, width: bar_width, height: 11, color: hairline }
@@ -82,6 +90,8 @@ fn Page.add_bar(edit self, study: Study, arrangement: Arrangement, color: Str) {
 }
 
 fn Page.add_lists(edit self, study: Study) {
+  claim passage_rows(@marks) == passage_rows(old @marks)
+
   numbers = listed_numbers(study.passage.lines)
   if study.echo_count() > 0 {
     left_out = study.left_out.sorted_by(echo => -echo.points)
@@ -116,6 +126,8 @@ fn listed_numbers(lines: [Line]) -> List<Text> {
 
 // Echoes with the same tags are worth the same, so they share a row.
 fn Page.add_list(edit self, heading: Str, listed: [Echo], numbers: [Text]) {
+  claim passage_rows(@marks) == passage_rows(old @marks)
+
   count = if listed.is_empty() { "none" } else { listed.size.with_noun("echo", "echoes") }
   @add_paragraph(:heading, "{heading}: {count}", ink)
   for tags, group in listed.group_by(echo => echo.tags) {
@@ -142,6 +154,8 @@ fn pair_text(first: Str, second: Str) -> Text { "{first}\u{a0}&\u{a0}{second}" }
 
 // Wraps `text` into a column that starts `offset` from the margin, and returns where it ends.
 fn Page.add_column(edit self, style: Style, text: Str, offset: Int, width: Int, color: Str) -> Int {
+  claim if style is not :number | :wording { passage_rows(@marks) == passage_rows(old @marks) }
+
   var y = @y
   for row in style.wrap(text, width) {
     at = Point { x: margin + offset, y: y + style.leading / 2 }
