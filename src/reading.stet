@@ -33,3 +33,12 @@ pub spec fn go_down(rows: [Caption]) -> Bool {
     }
   }
 }
+
+// The text of all the captions, in the order that they're drawn.
+pub spec fn all_text(marks: [Mark]) -> [u8] {
+  marks.flat_map(mark => if mark is :caption(caption) { caption.text.bytes } else { [] })
+}
+
+pub spec fn has_text(marks: [Mark], text: [u8]) -> Bool {
+  any at in 0..=all_text(marks).size { appears_at(all_text(marks), text, at) }
+}

@@ -1,11 +1,12 @@
 // Lays out the study sheet from top to bottom: the verdict, the figure, and the lists of echoes.
 import ./directions { Direction }
 import ./drawing { Caption, Drawing, Mark, Panel, Point, Stroke, Style, gray, hairline, ink }
-import ./echoes { Echo, full_points }
+import ./echoes { full_points }
 import ./figure
-import ./passage { Line, written }
+import ./lists { Listing }
+import ./passage { written }
 import ./patterns { Arrangement }
-import ./reading { go_down, passage_rows, spell }
+import ./reading { all_text, go_down, has_text, passage_rows, spell }
 import ./study { Study }
 
 const margin = 40
@@ -22,6 +23,9 @@ type Page { content_width: Int, y: Int = margin, marks: List<Mark> = [] }
 pub fn draw(study: Study, wanted: Direction? = none) -> Drawing {
   claim spell(passage_rows(result.marks), written(study.passage.lines))
   claim go_down(passage_rows(result.marks))
+
+  // The list of left-out echoes is on the sheet whole, under its heading.
+  claim if study.left_out.size > 0 { has_text(result.marks, lists.left_out(study).printed()) }
 
   direction = wanted else directions.of_passage(study.passage.lines.map(line => line.wording))
   title = study.passage.title else "Passage structure"
@@ -90,18 +94,17 @@ fn Page.add_bar(edit self, study: Study, arrangement: Arrangement, color: Str) {
 }
 
 fn Page.add_lists(edit self, study: Study) {
+  claim if study.left_out.size > 0 { has_text(@marks, lists.left_out(study).printed()) }
   claim passage_rows(@marks) == passage_rows(old @marks)
 
-  numbers = listed_numbers(study.passage.lines)
   if study.echo_count() > 0 {
-    left_out = study.left_out.sorted_by(echo => -echo.points)
-    @add_list("In the {study.chosen.shape.name} pattern", study.chosen.brackets, numbers)
-    @add_list("Left out of it (dashed arcs)", left_out, numbers)
-    @add_list(
-      "For comparison, the best {study.other.shape.name} pattern",
-      study.other.brackets,
-      numbers,
-    )
+    lines = study.passage.lines
+    @add_list(Listing("In the {study.chosen.shape.name} pattern", study.chosen.brackets, lines))
+    spec start = all_text(@marks).size
+    @add_list(lists.left_out(study))
+    other_name = "For comparison, the best {study.other.shape.name} pattern"
+    @add_list(Listing(other_name, study.other.brackets, lines))
+    prove appears_at(all_text(@marks), lists.left_out(study).printed(), start)
   }
 
   lone_tags = study.lone_tags()
@@ -117,29 +120,23 @@ fn Page.add_lists(edit self, study: Study) {
   @add_paragraph(:note, scoring, gray)
 }
 
-// Numbers such as 3a and 4ב would be shuffled with their neighbors in a list, unless each is put
-// between Unicode's isolating marks.
-fn listed_numbers(lines: [Line]) -> List<Text> {
-  is_plain = lines.all(line => line.number.is_ascii())
-  lines.map(line => if is_plain { line.number } else { "\u{2068}{line.number}\u{2069}" })
-}
-
-// Echoes with the same tags are worth the same, so they share a row.
-fn Page.add_list(edit self, heading: Str, listed: [Echo], numbers: [Text]) {
+fn Page.add_list(edit self, listing: Listing) {
   claim passage_rows(@marks) == passage_rows(old @marks)
+  claim all_text(@marks) == all_text(old @marks) + listing.printed()
 
-  count = if listed.is_empty() { "none" } else { listed.size.with_noun("echo", "echoes") }
-  @add_paragraph(:heading, "{heading}: {count}", ink)
-  for tags, group in listed.group_by(echo => echo.tags) {
-    points = group[0].points.with_noun("point", "points")
-      + if group.size > 1 { " each" } else { "" }
-    pairs = group.map(echo => pair_text(numbers[echo.pair.first], numbers[echo.pair.second]))
+  @add_paragraph(:heading, listing.heading, ink)
+  for at, row in listing.rows {
+    invariant all_text(@marks)
+      == all_text(old @marks)
+        + listing.heading.bytes
+        + listing.rows[..at].flat_map(done => done.printed())
+
     points_start = tags_width + column_gap
-    tags_end = @add_column(:listed_tags, tags.join(", "), 0, tags_width, ink)
-    points_end = @add_column(:note, points, points_start, points_width, gray)
+    tags_end = @add_column(:listed_tags, row.tags, 0, tags_width, ink)
+    points_end = @add_column(:note, row.points, points_start, points_width, gray)
     pairs_end = @add_last_column(
       :listed_lines,
-      pairs.join(",  "),
+      row.pairs.join(",  "),
       points_start + points_width + column_gap,
       ink,
     )
@@ -149,12 +146,10 @@ fn Page.add_list(edit self, heading: Str, listed: [Echo], numbers: [Text]) {
   @y += 14
 }
 
-// The spaces are no-break ones, to keep a pair on one row.
-fn pair_text(first: Str, second: Str) -> Text { "{first}\u{a0}&\u{a0}{second}" }
-
 // Wraps `text` into a column that starts `offset` from the margin, and returns where it ends.
 fn Page.add_column(edit self, style: Style, text: Str, offset: Int, width: Int, color: Str) -> Int {
   claim if style is not :number | :wording { passage_rows(@marks) == passage_rows(old @marks) }
+  claim all_text(@marks) == all_text(old @marks) + text.bytes
 
   var y = @y
   for row in style.wrap(text, width) {

@@ -1,5 +1,5 @@
 import ./model { Link }
-import ./passage { Passage }
+import ./passage { Line, Passage }
 import ./patterns { Shape }
 import ./samples { Scheme, generated_lines, lines_of, with_long_tags }
 
@@ -279,7 +279,6 @@ test "most of the wording sets the sheet's direction, and a line in another scri
   sheet = sheet_of([Line("1", "שלום עליכם"), Line("2א", "Amen.")])
   expect sheet.direction == :rtl
   expect sheet.captions(:wording).map(row => row.direction) == [:rtl, :ltr]
-  expect listed_numbers([Line("2א", "a")]) == ["\u{2068}2א\u{2069}"]
 }
 
 // A row of one of the lists, with its wrapped columns joined up again.
