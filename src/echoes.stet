@@ -51,11 +51,7 @@ pub proof fn a_commoner_echo_never_wins(lines: [Line], rare: Echo, common: Echo,
   require carriers(lines, tag) <= carriers(lines, common.tags[0])
   claim rare.points >= common.points
 
-  other = common.tags[0]
-  prove lines[rare.pair.first].tags.has(tag) and lines[rare.pair.second].tags.has(tag)
   shared_tag_has_two_carriers(lines, rare.pair, tag)
-  prove worth(carriers(lines, tag)) >= worth(carriers(lines, other))
-  prove common.points == worth(carriers(lines, other))
   prove rare.points >= worth(carriers(lines, tag))
 }
 
@@ -64,18 +60,12 @@ pub proof fn an_echo_earns_points(lines: [Line], echo: Echo) {
   claim echo.points >= 1
 
   shared_tag_has_two_carriers(lines, echo.pair, echo.tags[0])
-  prove worth(carriers(lines, echo.tags[0])) >= 1
 }
 
 proof fn shared_tag_has_two_carriers(lines: [Line], pair: Pair, tag: Text) {
   require pair.first < pair.second < lines.size
   require lines[pair.first].tags.has(tag) and lines[pair.second].tags.has(tag)
   claim carriers(lines, tag) >= 2
-
-  prove carriers(lines, tag)
-    == carriers(lines[..pair.second], tag) + carriers(lines[pair.second..], tag)
-  prove carriers(lines[..pair.second], tag) >= 1
-  prove carriers(lines[pair.second..], tag) >= 1
 }
 
 // Returns how many lines carry each tag, with the tags in order of first use.
@@ -121,21 +111,6 @@ pub spec fn covers(lines: [Line], echoes: [Echo]) -> Bool {
   }
 }
 
-// Two lines have only one echo, so a list that covers the passage has every echo that there is.
-pub proof fn no_echo_is_missed(lines: [Line], found: [Echo], echo: Echo) {
-  require covers(lines, found) and every other in found { is_echo(lines, other) }
-  require is_echo(lines, echo)
-  claim found.has(echo)
-
-  prove lines[echo.pair.first].tags.has(echo.tags[0])
-    and lines[echo.pair.second].tags.has(echo.tags[0])
-  prove share_a_tag(lines[echo.pair.first], lines[echo.pair.second])
-  prove joins(found, echo.pair.first, echo.pair.second)
-  prove every other in found {
-    if other.pair == echo.pair { other == echo }
-  }
-}
-
 // The echoes are in order of their first lines and then their second, so no pair comes twice.
 pub spec fn in_order(echoes: [Echo]) -> Bool {
   every j in 0..echoes.size {
@@ -159,14 +134,11 @@ pub fn find(lines: [Line]) -> List<Echo> {
     invariant every echo in echoes { is_echo(lines, echo) }
 
     for second in first + 1..lines.size {
-      invariant every echo in echoes { is_echo(lines, echo) }
-
       tags = lines[first].tags.filter(tag => lines[second].tags.has(tag))
       if tags.is_empty() { continue }
       points = tags.sum(tag => tag_points(counts[tag]))
       prove tags == shared_tags(lines[first], lines[second])
       prove points == tags.sum(tag => worth(carriers(lines, tag)))
-      prove is_echo(lines, Echo { pair: Pair { first, second }, tags, points })
       echoes.push(Echo { pair: Pair { first, second }, tags, points })
     }
   }

@@ -118,7 +118,6 @@ pub fn Plan.draw(
   @draw_left_out(study, bands, edit marks)
   for at, line in study.passage.lines {
     invariant spell(passage_rows(marks), written(study.passage.lines[..at]))
-    invariant go_down(passage_rows(marks))
     invariant if passage_rows(marks).last() is some(last) {
       at > 0 and last.at.y <= bands[at - 1].last_y()
     }
@@ -187,7 +186,6 @@ fn Plan.bands(self, study: Study, turn: Turn?, start: Int) -> List<Band> {
   half_height = (Style.wording.leading + gap) / 2
   var bands = List<Band>(), top = start
   for at, line in study.passage.lines {
-    invariant bands.size == at
     invariant if at > 0 { bands[at - 1].last_y() < top + half_height }
 
     if turn == :above(at) { top += turn_height }

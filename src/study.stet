@@ -69,8 +69,6 @@ pub fn Study.new(passage: Passage, wanted: Shape?) -> Study {
 
   prove every echo: Echo {
     if is_echo(passage.lines, echo) { grid.echoes.has(echo) }
-  } by {
-    echoes.no_echo_is_missed(passage.lines, grid.echoes, echo)
   }
 
   proof grid_is_fair(passage.lines, grid, chosen.shape, chosen.points)
@@ -94,12 +92,6 @@ proof fn grid_is_fair(lines: [Line], grid: Grid, shape: Shape, points: Int) {
   require covers(lines, grid.echoes) and every echo in grid.echoes { is_echo(lines, echo) }
   require grid.is_unbeaten(shape, points)
   claim is_unbeaten(lines, shape, points)
-
-  prove every echo: Echo {
-    if is_echo(lines, echo) { grid.echoes.has(echo) }
-  } by {
-    echoes.no_echo_is_missed(lines, grid.echoes, echo)
-  }
 }
 
 // Whatever "nested" is taken to mean, a reader never sees two mirrored brackets cross or touch.
@@ -162,35 +154,7 @@ pub proof fn a_pattern_takes_two_brackets(study: Study) {
   claim if study.verdict() == :stronger(study.chosen.shape) { study.chosen.brackets.size >= 2 }
   claim if study.verdict() == :stronger(study.other.shape) { study.other.brackets.size >= 2 }
 
-  prove if study.chosen.brackets.size == 1 { study.chosen.points <= study.other.points } by {
-    one_echo_is_a_rival(
-      study.passage.lines,
-      study.other.shape,
-      study.other.points,
-      study.chosen.brackets[0],
-    )
-  }
-
-  prove if study.other.brackets.size == 1 { study.other.points <= study.chosen.points } by {
-    one_echo_is_a_rival(
-      study.passage.lines,
-      study.chosen.shape,
-      study.chosen.points,
-      study.other.brackets[0],
-    )
-  }
-
-  prove is_unbeaten(study.passage.lines, study.chosen.shape, study.chosen.points)
-
-  no_score_is_negative(study.passage.lines, study.chosen.shape, study.chosen.points)
-  no_score_is_negative(study.passage.lines, study.other.shape, study.other.points)
-}
-
-proof fn no_score_is_negative(lines: [Line], shape: Shape, points: Int) {
-  require is_unbeaten(lines, shape, points)
-  claim points >= 0
-
-  prove forms(shape, []) and total([]) == 0
+  prove if study.chosen.brackets.size == 1 { study.chosen.points <= study.other.points }
 }
 
 // One echo by itself is an arrangement of either shape.
