@@ -30,6 +30,37 @@ test "the wording goes down the sheet unchanged and in order" (wordings: List<Te
   }
 }
 
+test "nothing runs off the sheet, and the wording stays clear of the arcs" (
+  scheme: Scheme,
+  shape: Shape,
+  word_count: u8,
+) {
+  lines = with_long_tags(generated_lines(scheme)).map(line => {
+    var longer = Line(line.number, "word ".repeat(word_count) + "end")
+    for tag in line.tags { longer.add_tag(tag) }
+    longer
+  })
+
+  sheet = sheet_of(lines, shape)
+  arc_ends = sheet.captions(:arc_end).map(end => end.at.x - Style.arc_end.width(end.text))
+  for row in sheet.captions(:wording) {
+    expect row.at.x + Style.wording.width(row.text) <= (arc_ends.min() else sheet.width)
+  }
+
+  for mark in sheet.marks {
+    if mark is :arc(arc) { expect arc.top.x + arc.bulge < sheet.width }
+    :caption(Caption { style, at, text, align, .. }) = mark else continue
+    width = style.width(text.trim_end())
+    start = match align {
+      :start => at.x
+      :middle => at.x - width / 2
+      :end => at.x - width
+    }
+
+    expect 0 < start and start + width < sheet.width and 0 < at.y < sheet.height
+  }
+}
+
 test "markup in the wording is shown as text" {
   svg = sheet_of([Line("1", "<script>a &  b")]).svg()
   expect svg.contains(">&lt;script&gt;a &amp;  b</text>")
@@ -279,6 +310,11 @@ test "most of the wording sets the sheet's direction, and a line in another scri
   sheet = sheet_of([Line("1", "שלום עליכם"), Line("2א", "Amen.")])
   expect sheet.direction == :rtl
   expect sheet.captions(:wording).map(row => row.direction) == [:rtl, :ltr]
+}
+
+test "a first line in another script doesn't turn the sheet around" {
+  expect sheet_of([Line("1", "Amen."), Line("2", "שלום עליכם")]).direction == :rtl
+  expect sheet_of([Line("1", "אמן"), Line("2", "Peace be on you")]).direction == :ltr
 }
 
 // A row of one of the lists, with its wrapped columns joined up again.
