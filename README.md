@@ -42,22 +42,41 @@ The time grows with the cube of the number of lines. 1,000 lines take about a se
 about 25 seconds.
 
 ## What's proved, and what's only tested
-Proved, of the analysis that the sheet is drawn from, for every run that finishes:
-- It leaves the lines as they were read, and wrapping a line into rows adds, drops and moves nothing.
+The proofs are about runs that finish. They start at the file's bytes, and stop at the drawing's
+list of marks, before it's written as SVG. They take Unicode's tables and `trim` from the library.
+
+Proved, from the file to the drawing:
+- If a file is accepted, the drawing has each numbered row's number and wording, once and unchanged
+  but for the space around it, from top to bottom in the file's order.
+
+Proved, given the tags that were read for each line:
 - Every bracket has at least one tag, and its tags are just those that both of its lines carry.
 - Mirrored brackets never cross, or share a line.
-- Any two lines that share a tag are either bracketed or left out, and what's left out is kept.
-- Given each echo's points, no mirrored or parallel arrangement scores more than the one reported
-  for that shape, and a reported score is the sum of its brackets. Unless you ask for a pattern, the
-  one that's chosen scores at least as much as the other.
+- An echo's points follow the formula under Scoring, with the true number of lines for each tag.
 - The formula never gives a rarer tag fewer points, and gives a tag on up to 12 lines more than any
-  commoner one.
+  commoner one. So an echo on one tag never outscores an echo that has a rarer tag.
+- No mirrored or parallel arrangement scores more than the one reported for that shape, and a
+  reported score is the sum of its brackets. Unless you ask for a pattern, the one with more points
+  is chosen, or the mirror on a tie.
+- The verdict is "No pattern" just when there's no echo or nothing beats a single one. Otherwise it
+  names the shape with more points, or a tie, and never on the strength of one bracket. The
+  headline's opening words are that verdict.
+- Any two lines that share a tag are either bracketed or left out. The drawing's text has every
+  left-out echo under its heading, in a row with its tags, its points and its lines' numbers.
 
 Only tested:
-- Reading the file, matching the spellings of a tag, and counting tags to add up an echo's points.
-- The sheet: that it shows the wording, brackets, center, verdict and lists that the analysis found,
-  and that it's flipped. test/sheets.py checks the wording, the brackets and the left-out list in
-  the SVG itself.
+- That a well-formed file is accepted, that its title is read, that each tag goes to the line above
+  it, and that the spellings of a tag are matched.
+- Which of several equally good arrangements is drawn.
+- That the sheet shows the headline, scores, brackets, labels, letters, center and arcs that the
+  analysis found, that its other lists are right, and that no list has an extra entry. Most of these
+  are compared with a slow model of NOTES.md, in src/model.tests.
+- Where the lists' text goes, the indents, that nothing runs off the sheet, and that it's flipped.
+- Writing the drawing as SVG, and printing it. test/sheets.py checks the wording, the brackets and
+  the left-out list in the SVG itself.
 - That a sheet is saved whole or not at all, and isn't saved over the passage file that you named.
+
+Checked as it runs: some indexes and sums, and that each bracket which the search picks is an echo.
+A failed check stops the program before it writes anything. It isn't proved that none fails.
 
 Text widths are estimates, since the viewer chooses the font. The sheets were looked at in Chromium.
