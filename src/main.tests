@@ -61,6 +61,14 @@ test "the sheet can't replace the passage" with scenarios {
   })
 }
 
+test "the sheet can't replace a passage that came in on standard input" with scenarios {
+  with_tool(() => {
+    refusal = run_command("-o in", input: sabbath)
+    expect refusal.exit_code == 2 and refusal.stderr.contains("would overwrite the passage")
+    expect read_file("in") == sabbath
+  })
+}
+
 test "whatever fails, the sheet is saved whole or not at all" with scenarios {
   with_tool(() => check_all_or_nothing("in -o out.svg"))
 }
