@@ -9,6 +9,13 @@ import ./reading { go_down, passage_rows, spell }
 import ./sheet
 import ./study { Study }
 
+// A scholar's work is never saved over.
+claim never uses files except [files.read, io.save_or_print]
+
+claim before io.save_or_print(out, _) {
+  if out is some(path) { last holds_passage(path) returned false }
+}
+
 // Finds the echoes between a passage's tagged lines, and draws them as an SVG study sheet.
 data Options {
   file: cli.FileOrDash?,  // the tagged passage (default: standard input)
@@ -27,6 +34,13 @@ fn sheet_for(input: [u8], options: Options) -> Drawing {
   claim if succeeds { go_down(passage_rows(result.marks)) }
 
   sheet.draw(Study.new(passage.parse(input), options.pattern), options.direction)
+}
+
+// A pipe or a terminal holds nothing to lose, and reading one would wait.
+fn holds_passage(path: Path) -> Bool {
+  if io.stat(path)?.kind != :file { return false }
+  _ = passage.parse(io.read(path)) catch passage.ReadError(_) { return false }
+  true
 }
 
 fn run(options: Options) {

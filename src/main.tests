@@ -1,5 +1,6 @@
 // These tests run the real main on a simulated machine.
-import server/scenarios { CommandResult, check_all_or_nothing, read_file, run_command }
+import server/scenarios { CommandResult, check_all_or_nothing, read_file, run_command, write_file }
+import ./samples { Scheme, generated_lines }
 
 const sabbath = """
   1 The sabbath was made
@@ -66,6 +67,30 @@ test "the sheet can't replace a passage that came in on standard input" with sce
     refusal = run_command("-o in", input: sabbath)
     expect refusal.exit_code == 2 and refusal.stderr.contains("would overwrite the passage")
     expect read_file("in") == sabbath
+  })
+}
+
+test "no passage is saved over, wherever the input comes from" (scheme: Scheme) with scenarios {
+  kept = generated_lines(scheme)
+    .map(line => "{line.number} {line.wording}\ntags: {line.tags.join(", ")}\n")
+    .join("")
+  with_tool(() => {
+    write_file("kept", kept)
+    for source in ["kept", "in", "-", ""] {
+      for input in [kept, sabbath] {
+        refusal = run_command("-o kept {source}", input: input)
+        expect refusal.exit_code == 2 and refusal.stderr.contains("would overwrite the passage")
+        expect read_file("kept") == kept
+      }
+    }
+  })
+}
+
+test "a file that isn't a passage is replaced" with scenarios {
+  with_tool(() => {
+    write_file("out.svg", each("", "notes", run_command("in --direction rtl").stdout))
+    expect run_command("in -o out.svg") == CommandResult {}
+    expect read_file("out.svg") == run_command("in").stdout
   })
 }
 
