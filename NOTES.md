@@ -18,6 +18,7 @@
 4. Every echo that isn't a bracket is listed as left out.
 5. A rarer tag never counts for less than a commoner one.
 6. The comparison is fair: no mirrored or parallel arrangement scores more than the one reported.
+7. `--out` never replaces a file that reads as a passage, whichever passage is being drawn.
 
 ## Other rules that a user would notice
 - Lines stay in the file's order, whatever their numbers are.

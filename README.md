@@ -64,6 +64,9 @@ Proved, given the tags that were read for each line:
 - Any two lines that share a tag are either bracketed or left out. The drawing's text has every
   left-out echo under its heading, in a row with its tags, its points and its lines' numbers.
 
+Proved about saving:
+- A sheet is saved only after the program has looked in that file and found no passage.
+
 Only tested:
 - That a well-formed file is accepted, that its title is read, that each tag goes to the line above
   it, and that the spellings of a tag are matched.
@@ -74,7 +77,7 @@ Only tested:
 - Where the lists' text goes, the indents, that nothing runs off the sheet, and that it's flipped.
 - Writing the drawing as SVG, and printing it. test/sheets.py checks the wording, the brackets and
   the left-out list in the SVG itself.
-- That a sheet is saved whole or not at all, and isn't saved over the passage file that you named.
+- That a sheet is saved whole or not at all, and that a file which holds a passage is recognized.
 
 Checked as it runs: some indexes and sums, and that each bracket which the search picks is an echo.
 A failed check stops the program before it writes anything. It isn't proved that none fails.

@@ -44,15 +44,14 @@ fn holds_passage(path: Path) -> Bool {
 }
 
 fn run(options: Options) {
-  if options.file?.path() is some(source)
-      and options.out is some(out)
-      and io.is_same_file(source, out.path()) {
-    fail cli.invalid("chiasm", "--out would overwrite the passage")
-  }
-
   input = io.reader_or_stdin(options.file?.path()).read_all()
   svg = sheet_for(input, options).svg()
-  io.save_or_print(options.out?.path(), add => add(svg))
+  out = options.out?.path()
+  if out is some(path) and holds_passage(path) {
+    fail cli.invalid("chiasm", "--out would overwrite the passage that's in that file")
+  }
+
+  io.save_or_print(out, add => add(svg))
 }
 
 fn main() -> u8 {

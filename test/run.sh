@@ -15,4 +15,13 @@ code=0
 grep -q 'would overwrite the passage' err
 grep -q 'tags: x' passage.txt
 
+# Looking for a passage in the output doesn't get in the way of pipes and streams.
+"$PROGRAM" passage.txt -o /dev/stdout | cmp - sheet.svg
+"$PROGRAM" passage.txt -o /dev/stdout > printed.svg
+cmp printed.svg sheet.svg
+mkfifo pipe
+timeout 20 "$PROGRAM" passage.txt -o pipe &
+timeout 20 cmp pipe sheet.svg
+wait $!
+
 "$PROGRAM" --help | grep -q usage
