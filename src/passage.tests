@@ -41,6 +41,10 @@ expect parse("1 a\n1 b") fails :bad_row(2, :repeated_number)
 expect parse("tags: x\n1 a") fails :bad_row(1, :early_tags)
 expect parse("title: a\ntitle: b") fails :bad_row(2, :second_title)
 
+test "a line that follows a soft line break isn't taken for part of a tag" {
+  expect parse("1 a\ntags: x\u{2028}2 b\n3 c") fails :bad_row(2, _)
+}
+
 test "any wording is read back exactly, or refused" (middle: Text) {
   wording = "<{middle.replace("\n", "")}>"
   read = parse("1 {wording}\n") catch :bad_row(1, :unprintable) {
