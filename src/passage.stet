@@ -45,10 +45,16 @@ pub fn parse(input: [u8]) -> Passage {
   // Each numbered row becomes one line, in the file's order, and nothing else does.
   claim if succeeds { written(result.lines) == lines_in(input) }
 
+  // What looks like two rows in an editor is never read as one.
+  claim if succeeds {
+    every row in input.parts('\n') { is_one_row(row) }
+  }
+
   var reader = Reader {}
   rows = input.split('\n').list()
   for index, row in rows {
     invariant written(reader.passage.lines) == rows[..index].flat_map(done => lines_on(done))
+    invariant every done in rows[..index] { is_one_row(done) }
 
     reader.read_row(row) catch mistake { fail ReadError.bad_row(index + 1, mistake) }
   }
@@ -61,6 +67,8 @@ fn Reader.read_row(edit self, bytes: [u8]) {
   claim if succeeds {
     written(@passage.lines) == written(old @passage.lines) + lines_on(bytes)
   }
+
+  claim if succeeds { is_one_row(bytes) }
 
   text = (bytes.strip_suffix("\r") else bytes).utf8() else fail Mistake.not_utf8
   if text.chars.any(c => is_unprintable(c)) { fail Mistake.unprintable }
@@ -162,6 +170,12 @@ pub spec fn written(lines: [Line]) -> [Written] {
 }
 
 pub spec fn lines_in(input: [u8]) -> [Written] { input.parts('\n').flat_map(row => lines_on(row)) }
+
+// These are all the characters that Unicode says must end a row.
+spec fn is_one_row(bytes: [u8]) -> Bool {
+  text = (bytes.strip_suffix("\r") else bytes).utf8() else return false
+  every c in text.chars { c is not '\n'..='\r' | '\u{85}' | '\u{2028}' | '\u{2029}' }
+}
 
 // A row has a line if the first thing to be seen on it is a digit.
 spec fn lines_on(bytes: [u8]) -> [Written] {
