@@ -24,6 +24,7 @@
 - Lines stay in the file's order, whatever their numbers are.
 - Space around a line's wording is dropped, and space inside it is kept. A control character other
   than a tab is refused, since SVG can't hold it.
+- A soft line break (U+2028 or U+2029) is refused, since it may or may not be meant to end a row.
 - Tags match regardless of case, spacing, invisible marks and how an accent was typed. Accents and
   vowel points themselves count. A tag is shown as it was first spelled.
 - Arabic and CJK commas separate tags too, and a line may have several `tags:` rows.

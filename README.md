@@ -48,6 +48,7 @@ list of marks, before it's written as SVG. They take Unicode's tables and `trim`
 Proved, from the file to the drawing:
 - If a file is accepted, the drawing has each numbered row's number and wording, once and unchanged
   but for the space around it, from top to bottom in the file's order.
+- No row of an accepted file hides another behind an unusual kind of line break.
 
 Proved, given the tags that were read for each line:
 - Every bracket has at least one tag, and its tags are just those that both of its lines carry.

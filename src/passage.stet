@@ -25,6 +25,7 @@ pub data Passage { title: Text?, lines: List<Line> }
 pub table Mistake | message: LogLine {
   not_utf8        | "this isn't UTF-8 text"
   unprintable     | "this has a control character, which an SVG file can't show"
+  soft_break      | "this has a soft line break (U+2028 or U+2029), so retype it as an ordinary one"
   unknown_row     | "expected a numbered line, or a row that starts with tags:, title: or #"
   no_wording      | "expected a space and the line's wording after its number"
   repeated_number | "an earlier line has the same number"
@@ -72,6 +73,7 @@ fn Reader.read_row(edit self, bytes: [u8]) {
 
   text = (bytes.strip_suffix("\r") else bytes).utf8() else fail Mistake.not_utf8
   if text.chars.any(c => is_unprintable(c)) { fail Mistake.unprintable }
+  if text.chars.any(c => c is '\u{2028}' | '\u{2029}') { fail Mistake.soft_break }
 
   // Editors put byte-order marks and direction marks at the start of a row, where nobody sees them.
   (_, row) = split_run(text, :invisible)
@@ -158,7 +160,7 @@ fn is_invisible(c: Char) -> Bool { c.is_space() or unicode.is_default_ignorable(
 
 // XML can't hold these, and to drop or replace one would change the wording.
 fn is_unprintable(c: Char) -> Bool {
-  (unicode.category(c) is :control and c != '\t') or c is '\u{fffe}' | '\u{ffff}'
+  c != '\t' and c is '\u{0}'..='\u{1f}' | '\u{7f}'..='\u{9f}' | '\u{fffe}' | '\u{ffff}'
 }
 
 // The rest of this file says what lines a file has, for the claims.

@@ -42,13 +42,18 @@ expect parse("tags: x\n1 a") fails :bad_row(1, :early_tags)
 expect parse("title: a\ntitle: b") fails :bad_row(2, :second_title)
 
 test "a line that follows a soft line break isn't taken for part of a tag" {
-  expect parse("1 a\ntags: x\u{2028}2 b\n3 c") fails :bad_row(2, _)
+  expect parse("1 a\ntags: x\u{2028}2 b\n3 c") fails :bad_row(2, :soft_break)
 }
 
 test "any wording is read back exactly, or refused" (middle: Text) {
   wording = "<{middle.replace("\n", "")}>"
-  read = parse("1 {wording}\n") catch :bad_row(1, :unprintable) {
-    expect wording.chars.any(c => Int(c) is 0..=8 | 10..=31 | 127..=159 | 0xfffe | 0xffff)
+  read = parse("1 {wording}\n") catch :bad_row(1, mistake) {
+    if wording.chars.any(c => Int(c) is 0..=8 | 10..=31 | 127..=159 | 0xfffe | 0xffff) {
+      expect mistake == :unprintable
+    } else {
+      expect mistake == :soft_break and wording.chars.any(c => Int(c) is 0x2028 | 0x2029)
+    }
+
     return
   }
 
