@@ -317,6 +317,12 @@ test "a first line in another script doesn't turn the sheet around" {
   expect sheet_of([Line("1", "אמן"), Line("2", "Peace be on you")]).direction == :ltr
 }
 
+test "an English line that quotes a Hebrew word is read from the left on a Hebrew sheet" {
+  sheet = sheet_of([Line("1", "שפך דם האדם באדם דמו ישפך"), Line("2", "Here דם is blood.")])
+  expect sheet.direction == :rtl
+  expect sheet.captions(:wording).map(row => row.direction) == [:rtl, :ltr]
+}
+
 // A row of one of the lists, with its wrapped columns joined up again.
 data ListRow { tags: Text = "", points: Text = "", pairs: Text = "" }
 
