@@ -323,6 +323,28 @@ test "an English line that quotes a Hebrew word is read from the left on a Hebre
   expect sheet.captions(:wording).map(row => row.direction) == [:rtl, :ltr]
 }
 
+test "a sentence is read its own way in every row, whatever it quotes and wherever it's shown" (
+  own: Direction,
+  sheet_direction: Direction,
+  quotes: List<Bool>,
+) {
+  (word, quoted) = if own is :ltr { ("covenant", "ברית") } else { ("בראשית", "logos") }
+  sentence =
+    word + quotes.map(is_quote => if is_quote { " {quoted} {word}" } else { " {word}" }).join("")
+  var lines = [Line("1", sentence), Line("2", sentence)]
+  for edit line in lines { line.add_tag(sentence) }
+  lines[0].add_tag("{sentence} {word}")
+
+  svg = draw(Study.new(Passage { title: sentence, lines }, none), sheet_direction).svg()
+  rows = svg.lines()
+    .filter(row => row.starts_with("<text") and (row.contains(word) or row.contains(quoted)))
+  for style in [Style.title, :wording, :tag, :listed_tags, :note] {
+    expect rows.any(row => row.contains("class=\"{style.name}\""))
+  }
+
+  for row in rows { expect row.contains("direction=\"{own.name}\"") }
+}
+
 // A row of one of the lists, with its wrapped columns joined up again.
 data ListRow { tags: Text = "", points: Text = "", pairs: Text = "" }
 
