@@ -36,6 +36,7 @@
   if several lighter brackets add up to as much.
 - A mirror's center is all the lines inside its innermost bracket, or the gap there if it has none.
   A parallel has no center, and the start of its second half is marked instead.
-- The sheet reads the way that most of the wording's letters do. A line whose letters all read the
-  other way keeps its own direction. The sheet's own words are always in English.
+- The sheet reads the way that most of the wording's letters do. A line, title or list of tags
+  keeps its own direction if its first letter and most of its letters read the other way. The
+  sheet's own words are always in English.
 - Brackets are thinner, and arcs fainter, when they're worth fewer points.

@@ -10,15 +10,13 @@ pub fn of_passage(wordings: [Text]) -> Direction {
   if rtl_letters > ltr_letters { :rtl } else { :ltr }
 }
 
-// Text follows its sheet, unless all of its letters are read the other way. So a gloss doesn't turn
-// a line around, and an English sentence on a Hebrew sheet keeps its period at the end.
+// Text follows its sheet, unless its first letter and most of its letters are read the other way.
+// So a gloss doesn't turn a line around, and an English sentence on a Hebrew sheet keeps its words
+// in order, even if it quotes some Hebrew.
 pub fn of_text(text: Str, sheet: Direction) -> Direction {
-  opposite: Direction = if sheet is :ltr { :rtl } else { :ltr }
-  if count_letters(text, sheet) == 0 and count_letters(text, opposite) > 0 {
-    opposite
-  } else {
-    sheet
-  }
+  first = text.chars.first_where(c => unicode.is_letter(c)) else return sheet
+  opening: Direction = if is_right_to_left(first) { :rtl } else { :ltr }
+  if count_letters(text, opening) > count_letters(text, sheet) { opening } else { sheet }
 }
 
 fn count_letters(text: Str, direction: Direction) -> Int {
@@ -44,4 +42,5 @@ expect of_text("דם (the blood)", :rtl) == :rtl
 expect of_text("דם (the blood)", :ltr) == :ltr
 expect of_text("No pattern.", :rtl) == :ltr
 expect of_text("דם", :ltr) == :rtl
+expect of_text("(a) בראשית ברא", :rtl) == :rtl
 expect of_text("1 & 2", :rtl) == :rtl

@@ -114,7 +114,10 @@ pub fn Plan.draw(
   turn = outline.turn(study.chosen)
   bands = @bands(study, turn, top)
   if turn is some(place) { @draw_turn(study, place, bands, edit marks) }
-  for index, bracket in study.chosen.brackets { @draw_bracket(index, bracket, bands, edit marks) }
+  for index, bracket in study.chosen.brackets {
+    @draw_bracket(index, bracket, bands, sheet_direction, edit marks)
+  }
+
   @draw_left_out(study, bands, edit marks)
   for at, line in study.passage.lines {
     invariant spell(passage_rows(marks), written(study.passage.lines[..at]))
@@ -202,7 +205,14 @@ fn Plan.bands(self, study: Study, turn: Turn?, start: Int) -> List<Band> {
   bands
 }
 
-fn Plan.draw_bracket(self, index: Size, bracket: Echo, bands: [Band], edit marks: List<Mark>) {
+fn Plan.draw_bracket(
+  self,
+  index: Size,
+  bracket: Echo,
+  bands: [Band],
+  sheet_direction: Direction,
+  edit marks: List<Mark>,
+) {
   claim passage_rows(marks) == passage_rows(old marks)
 
   spine = @numbers_end + 2 * gap + index * @spine_step
@@ -219,20 +229,28 @@ fn Plan.draw_bracket(self, index: Size, bracket: Echo, bands: [Band], edit marks
   // A bracket that rests on common tags is drawn thinner.
   thickness = (1 + 2 * bracket.points / echoes.full_points).clamp(1, 3)
   marks.push(:stroke(Stroke { class: "bracket", points, color: bracket_color(index), thickness }))
-  @draw_end(End { index, is_answer: false }, bracket, top, edit marks)
-  @draw_end(End { index, is_answer: true }, bracket, bottom, edit marks)
+  @draw_end(End { index, is_answer: false }, bracket, top, sheet_direction, edit marks)
+  @draw_end(End { index, is_answer: true }, bracket, bottom, sheet_direction, edit marks)
 }
 
 // Draws the tags and the letter on one arm of a bracket.
-fn Plan.draw_end(self, end: End, bracket: Echo, y: Int, edit marks: List<Mark>) {
+fn Plan.draw_end(
+  self,
+  end: End,
+  bracket: Echo,
+  y: Int,
+  sheet_direction: Direction,
+  edit marks: List<Mark>,
+) {
   claim passage_rows(marks) == passage_rows(old marks)
 
   color = bracket_color(end.index)
   shift = end.index * indent
   rows = tag_rows(bracket)
+  direction = directions.of_text(rows.join(""), sheet_direction)
   for row, text in rows {
     at = Point { x: @tags_start + shift, y: y - 10 - (rows.size - 1 - row) * Style.tag.leading }
-    marks.push(:caption(Caption { style: :tag, at, text, color }))
+    marks.push(:caption(Caption { style: :tag, at, text, color, direction }))
   }
 
   corner = Point { x: @letter_start + shift, y: y - 11 }

@@ -18,7 +18,7 @@ const points_width = 110
 const tags_width = 200
 
 // The part of the sheet that's been filled so far, which ends at `y`.
-type Page { content_width: Int, y: Int = margin, marks: List<Mark> = [] }
+type Page { direction: Direction, content_width: Int, y: Int = margin, marks: List<Mark> = [] }
 
 pub fn draw(study: Study, wanted: Direction? = none) -> Drawing {
   claim spell(passage_rows(result.marks), written(study.passage.lines))
@@ -30,7 +30,7 @@ pub fn draw(study: Study, wanted: Direction? = none) -> Drawing {
   direction = wanted else directions.of_passage(study.passage.lines.map(line => line.wording))
   title = study.passage.title else "Passage structure"
   plan = figure.Plan.new(study, margin)
-  var page = Page { content_width: max(plan.end - margin, min_content_width) }
+  var page = Page { direction, content_width: max(plan.end - margin, min_content_width) }
   page.add_paragraph(:title, title, ink)
   page.add_comparison(study)
   page.add_rule()
@@ -151,10 +151,11 @@ fn Page.add_column(edit self, style: Style, text: Str, offset: Int, width: Int, 
   claim if style is not :number | :wording { passage_rows(@marks) == passage_rows(old @marks) }
   claim all_text(@marks) == all_text(old @marks) + text.bytes
 
+  direction = directions.of_text(text, @direction)
   var y = @y
   for row in style.wrap(text, width) {
     at = Point { x: margin + offset, y: y + style.leading / 2 }
-    @marks.push(:caption(Caption { style, at, text: row, color }))
+    @marks.push(:caption(Caption { style, at, text: row, color, direction }))
     y += style.leading
   }
 
