@@ -38,6 +38,7 @@ expect parse("1 a\nand more") fails :bad_row(2, :unknown_row)
 expect parse("1 a\ntag: x") fails :bad_row(2, :unknown_row)
 expect parse("\n12  ") fails :bad_row(2, :no_wording)
 expect parse("1 a\n1 b") fails :bad_row(2, :repeated_number)
+expect parse("1 a\n1\u{200f} b") fails :bad_row(2, :repeated_number)
 expect parse("tags: x\n1 a") fails :bad_row(1, :early_tags)
 expect parse("title: a\ntitle: b") fails :bad_row(2, :second_title)
 
