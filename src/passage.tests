@@ -113,3 +113,30 @@ test "a file of any rows is read back, with each tag on its own line" (
 
   expect parse(file) == Passage { title: none, lines: expected }
 }
+
+// What may follow a number's first digit, and what a reader sees of it.
+table Suffix | text: Str  | seen: Str {
+  digit      | "2"        | "2"
+  small      | "a"        | "a"
+  capital    | "A"        | "A"
+  composed   | "\u{e9}"   | "é"
+  combining  | "e\u{301}" | "é"
+  rtl_mark   | "\u{200f}" | ""
+  joiner     | "\u{2060}" | ""
+}
+
+test "a number is refused just when it looks like an earlier one" (
+  numbers: List<(Suffix, Suffix)>,
+) {
+  var file = "0 first\n", seen = Set<Text>()
+  for at, (middle, last) in numbers {
+    number = "1{middle.text}{last.text}"
+    file.add("{number} word\n")
+    if not seen.add("1{middle.seen}{last.seen}") {
+      expect parse(file) fails ReadError.bad_row(at + 2, :repeated_number)
+      return
+    }
+
+    expect parse(file).lines[at + 1].number == number
+  }
+}
