@@ -22,6 +22,8 @@
 
 ## Other rules that a user would notice
 - Lines stay in the file's order, whatever their numbers are.
+- Two numbers are the same if they differ only in invisible marks or in how an accent was typed.
+  Case counts, so 4a and 4A are two lines.
 - Space around a line's wording is dropped, and space inside it is kept. A control character other
   than a tab is refused, since SVG can't hold it.
 - A soft line break (U+2028 or U+2029) is refused, since it may or may not be meant to end a row.

@@ -38,7 +38,7 @@ pub type ReadError = bad_row(row: Int, mistake: Mistake) | no_lines
 
 type Reader {
   passage: Passage = Passage { title: none, lines: [] },
-  numbers: Set<Text> = Set(),
+  numbers: Set<Text> = Set(),          // Each as a reader sees it.
   spellings: Map<Text, Text> = Map(),  // From a tag's key to its first spelling.
 }
 
@@ -97,7 +97,7 @@ fn Reader.add_line(edit self, row: Str) {
   (number, rest) = split_run(row, :unspaced)
   wording = unicode.trim(rest)
   if wording.is_empty() { fail Mistake.no_wording }
-  if not @numbers.add(number) { fail Mistake.repeated_number }
+  if not @numbers.add(as_seen(number)) { fail Mistake.repeated_number }
   @passage.lines.push(Line(number, wording))
 }
 
@@ -142,15 +142,17 @@ fn split_run(text: Str, run: Run) -> (Str, Str) {
   (text[..size], text[size..])
 }
 
-// Two tags are the same if they differ only in case, in how an accent was typed, or in characters
-// that the scholar can't see.
-fn tag_key(tag: Str) -> Text {
+// Two tags are the same if they look the same, but for case and the size of their spaces.
+fn tag_key(tag: Str) -> Text { unicode.name_key(unicode.words(as_seen(tag)).join(" ")) }
+
+// Leaves out the characters that the scholar can't see, and how an accent was typed.
+fn as_seen(text: Str) -> Text {
   var visible = ""
-  for c in tag.chars {
+  for c in text.chars {
     if not unicode.is_default_ignorable(c) { visible.push_char(c) }
   }
 
-  unicode.name_key(unicode.words(visible).join(" "))
+  unicode.nfc(visible)
 }
 
 // The Latin comma, the Arabic one, and the two of Chinese and Japanese.
