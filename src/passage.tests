@@ -28,6 +28,8 @@ test "a tag is the same however it was typed, and counts once on a line" {
     == [["ليل", "نهار"], ["信", "美", "言"], []]
 }
 
+expect tags_of("1 a\ntags: 信\u{ff64}美") == [["信", "美"]]
+
 expect parse("") fails :no_lines
 expect parse("title: Nothing\n# yet") fails :no_lines
 expect parse(['1', ' ', 0xff]) fails :bad_row(1, :not_utf8)
