@@ -30,6 +30,14 @@ test "a tag is the same however it was typed, and counts once on a line" {
 
 expect tags_of("1 a\ntags: 信\u{ff64}美") == [["信", "美"]]
 
+test "tags are separated by every form that Unicode has of the three commas, and nothing else" {
+  for code in 0..=0xffff {
+    c = Char.of(u32(code)) else continue
+    is_form_of_comma = unicode.nfkc("{c}") is "," | "،" | "、"
+    expect (code, is_comma(c)) == (code, is_form_of_comma)
+  }
+}
+
 expect parse("") fails :no_lines
 expect parse("title: Nothing\n# yet") fails :no_lines
 expect parse(['1', ' ', 0xff]) fails :bad_row(1, :not_utf8)
