@@ -155,8 +155,12 @@ fn as_seen(text: Str) -> Text {
   unicode.nfc(visible)
 }
 
-// The Latin comma, the Arabic one, and the two of Chinese and Japanese.
-fn is_comma(c: Char) -> Bool { c is ',' | '\u{60c}' | '\u{3001}' | '\u{ff0c}' }
+// The Latin comma, the Arabic one, and the two of Chinese and Japanese in all their forms: wide,
+// half-width, small and vertical.
+fn is_comma(c: Char) -> Bool {
+  c is ',' | '\u{60c}' | '\u{3001}' | '\u{ff0c}' | '\u{ff64}' | '\u{fe50}' | '\u{fe51}' | '\u{fe10}'
+    | '\u{fe11}'
+}
 
 fn is_invisible(c: Char) -> Bool { c.is_space() or unicode.is_default_ignorable(c) }
 
