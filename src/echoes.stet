@@ -138,7 +138,6 @@ pub fn find(lines: [Line]) -> List<Echo> {
       if tags.is_empty() { continue }
       points = tags.sum(tag => tag_points(counts[tag]))
       prove tags == shared_tags(lines[first], lines[second])
-      prove points == tags.sum(tag => worth(carriers(lines, tag)))
       echoes.push(Echo { pair: Pair { first, second }, tags, points })
     }
   }

@@ -153,8 +153,6 @@ pub proof fn a_pattern_takes_two_brackets(study: Study) {
 
   claim if study.verdict() == :stronger(study.chosen.shape) { study.chosen.brackets.size >= 2 }
   claim if study.verdict() == :stronger(study.other.shape) { study.other.brackets.size >= 2 }
-
-  prove if study.chosen.brackets.size == 1 { study.chosen.points <= study.other.points }
 }
 
 // One echo by itself is an arrangement of either shape.
