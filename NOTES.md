@@ -10,6 +10,16 @@
   of a second mirror are listed as left out.
 - **Which pattern is "chosen"?** The one with more points. On a tie the mirror is drawn, and the
   sheet says that it's a tie.
+- **Should the sheet say when its center is one of several?** It doesn't. Tags `a b b a c d d c`
+  get a center in the first mirror, though the second is as good, and a "No pattern" sheet still
+  marks the center of its one bracket. It could announce the tie, and leave that mark out.
+- **Should tags be matched by a language's own rules of case?** Unicode's general rules are used.
+  So Greek ἁμαρτίᾳ and ἁμαρτίαι are one tag, as are German Maße and Masse, while Turkish İman and
+  iman are two. Exact matching, or an option for the language, would be the alternatives.
+- **Should a line have just one `tags:` row?** It may have several. So if a line is commented out
+  and its tags aren't, they go to the line above without a warning.
+- **Should a number that touches the first word be refused?** `1In the beginning` is read as line
+  "1In", since it can't be told from a number such as 4a without a limit on the letters.
 
 ## Rules that must always hold
 1. My passage's wording and line order never change.
@@ -27,8 +37,8 @@
 - Space around a line's wording is dropped, and space inside it is kept. A control character other
   than a tab is refused, since SVG can't hold it.
 - A soft line break (U+2028 or U+2029) is refused, since it may or may not be meant to end a row.
-- Tags match regardless of case, spacing, invisible marks and how an accent was typed. Accents and
-  vowel points themselves count. A tag is shown as it was first spelled.
+- Tags match regardless of case, extra spaces, invisible marks and how an accent was typed. Accents
+  and vowel points themselves count. A tag is shown as it was first spelled.
 - Arabic and CJK commas separate tags too, and a line may have several `tags:` rows.
 - Tags on only one line are listed, which shows up misspellings.
 - Of equally good arrangements, the one that turns nearest the middle of the passage is drawn. Then

@@ -14,6 +14,7 @@ Build it with `stet build`, and open the sheets in a browser.
 
 With no file it reads standard input. `--pattern mirrored|parallel` draws that pattern even if it's
 the weaker, and the sheet says so. `--direction ltr|rtl` overrides the direction of the wording.
+`-o` replaces an earlier sheet or any other file, unless that file reads as a passage.
 The exit code is 1 for a mistake in the passage, and 2 for a wrong option or a problem with a file.
 
 ## Writing a passage
@@ -42,15 +43,16 @@ The time grows with the cube of the number of lines. 1,000 lines take about a se
 about 25 seconds.
 
 ## What's proved, and what's only tested
-The proofs are about runs that finish. They start at the file's bytes, and stop at the drawing's
-list of marks, before it's written as SVG. They take Unicode's tables and `trim` from the library.
+The proofs are about runs that finish, and take Unicode's tables and `trim` from the library. They
+stop before the drawing is written as SVG. The rules about brackets and scores are proved of the
+analysis, and it's only tested that the picture follows it.
 
 Proved, from the file to the drawing:
 - If a file is accepted, the drawing has each numbered row's number and wording, once and unchanged
   but for the space around it, from top to bottom in the file's order.
 - No row of an accepted file hides another behind an unusual kind of line break.
 
-Proved, given the tags that were read for each line:
+Proved of the analysis, given the tags that were read for each line:
 - Every bracket has at least one tag, and its tags are just those that both of its lines carry.
 - Mirrored brackets never cross, or share a line.
 - An echo's points follow the formula under Scoring, with the true number of lines for each tag.
@@ -69,13 +71,14 @@ Proved about saving:
 - A sheet is saved only after the program has looked in that file and found no passage.
 
 Only tested:
-- That a well-formed file is accepted, that its title is read, that each tag goes to the line above
-  it, and that the spellings of a tag are matched.
+- That a well-formed file is accepted and a repeated number refused, that the title is read, that
+  each tag goes to the line above it, and that the spellings of a tag are matched.
 - Which of several equally good arrangements is drawn.
 - That the sheet shows the headline, scores, brackets, labels, letters, center and arcs that the
   analysis found, that its other lists are right, and that no list has an extra entry. Most of these
   are compared with a slow model of NOTES.md, in src/model.tests.
 - Where the lists' text goes, the indents, that nothing runs off the sheet, and that it's flipped.
+- The direction of each piece of text, which sets the order in which a viewer shows its words.
 - Writing the drawing as SVG, and printing it. test/sheets.py checks the wording, the brackets and
   the left-out list in the SVG itself.
 - That a sheet is saved whole or not at all, and that a file which holds a passage is recognized.
@@ -83,4 +86,5 @@ Only tested:
 Checked as it runs: some indexes and sums, and that each bracket which the search picks is an echo.
 A failed check stops the program before it writes anything. It isn't proved that none fails.
 
-Text widths are estimates, since the viewer chooses the font. The sheets were looked at in Chromium.
+Text widths are estimates, since the viewer chooses the font, so a run of very wide letters can
+overlap what's beside it. The sheets were looked at in Chromium.
