@@ -345,6 +345,11 @@ test "a sentence is read its own way in every row, whatever it quotes and wherev
   for row in rows { expect row.contains("direction=\"{own.name}\"") }
 }
 
+test "a Hebrew tag doesn't carry off the figure that starts the next tag" {
+  lines = passage.parse("1 a\ntags: man, דם, 40 days\n2 b\ntags: man, דם, 40 days").lines
+  expect not sheet_of(lines).svg().contains("דם, 40")
+}
+
 // A row of one of the lists, with its wrapped columns joined up again.
 data ListRow { tags: Text = "", points: Text = "", pairs: Text = "" }
 
