@@ -350,6 +350,43 @@ test "a Hebrew tag doesn't carry off the figure that starts the next tag" {
   expect not sheet_of(lines).svg().contains("דם, 40")
 }
 
+table Mixed | text: Str    | direction: Direction {
+  english   | "manna"      | :ltr
+  counted   | "40 days"    | :ltr
+  glossed   | "manna (מן)" | :ltr
+  hebrew    | "מן"         | :rtl
+  dated     | "יום 40"     | :rtl
+}
+
+// By Unicode's rules, a viewer mixes up neighbors only around letters that run against their row,
+// and never across the marks that isolate a piece of text.
+test "no tag can be shuffled with its neighbors, wherever tags are listed" (
+  tags: List<Mixed>,
+  sheet_direction: Direction,
+  are_shared: Bool,
+) {
+  var line = Line("1", "a")
+  for tag in tags { line.add_tag(tag.text) }
+  lines = [line, if are_shared { line } else { Line("2", "b") }]
+  for element in draw(Study.new(Passage { title: none, lines }, none), sheet_direction)
+      .svg()
+      .lines() {
+    (attributes, some(rest)) = element.cut('>') else continue
+    text = rest.trim_suffix("</text>")
+    if not ["manna", "days", "מן", "יום"].any(word => text.contains(word)) { continue }
+    against = if attributes.contains(`direction="ltr"`) { ["מן", "יום"] } else { ["manna", "days"] }
+    for piece in text.split_text(", ") {
+      is_isolated = piece.ends_with("\u{2069}")
+        and (piece.starts_with("\u{2066}") or piece.starts_with("\u{2067}"))
+      expect is_isolated or not against.any(word => piece.contains(word))
+      if is_isolated
+          and Mixed.all.first_where(tag => tag.text == piece[3..piece.size - 3]) is some(tag) {
+        expect piece.starts_with("\u{2066}") == (tag.direction is :ltr)
+      }
+    }
+  }
+}
+
 // A row of one of the lists, with its wrapped columns joined up again.
 data ListRow { tags: Text = "", points: Text = "", pairs: Text = "" }
 
