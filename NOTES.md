@@ -51,4 +51,5 @@
 - The sheet reads the way that most of the wording's letters do. A line, title or list of tags
   keeps its own direction if its first letter and most of its letters read the other way. The
   sheet's own words are always in English.
+- In a list of tags, one that reads the other way is kept whole, by invisible isolating marks.
 - Brackets are thinner, and arcs fainter, when they're worth fewer points.

@@ -19,6 +19,14 @@ pub fn of_text(text: Str, sheet: Direction) -> Direction {
   if count_letters(text, opening) > count_letters(text, sheet) { opening } else { sheet }
 }
 
+// Puts `text` between Unicode's isolating marks if it has letters that run against its row. A
+// viewer would otherwise shuffle its words with those of its neighbors.
+pub fn keep_together(text: Str, row: Direction) -> Text {
+  if count_letters(text, if row is :ltr { :rtl } else { :ltr }) == 0 { return text }
+  opening = if of_text(text, row) is :ltr { "\u{2066}" } else { "\u{2067}" }
+  "{opening}{text}\u{2069}"
+}
+
 fn count_letters(text: Str, direction: Direction) -> Int {
   var count = 0
   for c in text.chars {

@@ -97,9 +97,16 @@ fn Drawing.caption_element(self, caption: Caption) -> Html {
     else => align
   }
 
+  // A tag holds no comma, so these pieces are the row's tags.
+  shown: Text = if style is :tag | :listed_tags {
+    text.split_text(", ").map(tag => directions.keep_together(tag, direction)).join(", ")
+  } else {
+    text
+  }
+
   baseline = at.y + style.size / 3
   """
-    <text class="{style.name}" x="{@svg_x(at.x)}" y="{baseline}" direction="{direction.name}" text-anchor="{anchor.name}" font-family="{style.family}" font-size="{style.size}" font-weight="{style.weight}" fill="{color}" xml:space="preserve">{text}</text>
+    <text class="{style.name}" x="{@svg_x(at.x)}" y="{baseline}" direction="{direction.name}" text-anchor="{anchor.name}" font-family="{style.family}" font-size="{style.size}" font-weight="{style.weight}" fill="{color}" xml:space="preserve">{shown}</text>
 
     """
 }

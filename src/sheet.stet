@@ -110,7 +110,7 @@ fn Page.add_lists(edit self, study: Study) {
   lone_tags = study.lone_tags()
   if not lone_tags.is_empty() {
     @add_paragraph(:heading, "Tags on only one line", ink)
-    @add_paragraph(:note, lone_tags.join(", "), ink)
+    @add_paragraph(:listed_tags, lone_tags.join(", "), ink)
     @y += 14
   }
 

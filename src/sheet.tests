@@ -338,7 +338,7 @@ test "a sentence is read its own way in every row, whatever it quotes and wherev
   svg = draw(Study.new(Passage { title: sentence, lines }, none), sheet_direction).svg()
   rows = svg.lines()
     .filter(row => row.starts_with("<text") and (row.contains(word) or row.contains(quoted)))
-  for style in [Style.title, :wording, :tag, :listed_tags, :note] {
+  for style in [Style.title, :wording, :tag, :listed_tags] {
     expect rows.any(row => row.contains("class=\"{style.name}\""))
   }
 
@@ -485,5 +485,5 @@ test "a list's row that wraps loses no pair, and splits none" {
 test "the title and the tags on only one line are shown" {
   sheet = draw(Study.new(Passage { title: "Amos 5", lines: lines_of("ax b y a") }, none))
   expect sheet.title == "Amos 5" and sheet.texts(:title) == ["Amos 5"]
-  expect sheet.texts(:note).has("x, b, y")
+  expect sheet.texts(:listed_tags).has("x, b, y")
 }
