@@ -43,6 +43,7 @@ expect parse("title: Nothing\n# yet") fails :no_lines
 expect parse(['1', ' ', 0xff]) fails :bad_row(1, :not_utf8)
 expect parse("1 a\n2 b\u{1b}") fails :bad_row(2, :unprintable)
 expect parse("1 a\r2 b") fails :bad_row(1, :unprintable)
+expect parse(each("1 a\u{2028}tags: x", "# a\u{2029}1 b")) fails :bad_row(1, :soft_break)
 expect parse("1 a\u{ffff}") fails :bad_row(1, :unprintable)
 expect parse("1 a\nand more") fails :bad_row(2, :unknown_row)
 expect parse("1 a\ntag: x") fails :bad_row(2, :unknown_row)
