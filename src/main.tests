@@ -86,6 +86,19 @@ test "no passage is saved over, wherever the input comes from" (scheme: Scheme) 
   })
 }
 
+test "the sheet can't replace a draft that has a mistake in it" with scenarios {
+  draft = "1 Seek ye me,\n  tags: seek\n1 but seek not Bethel,\n  tags: seek\n"
+  with_tool(() => {
+    write_file("draft.txt", draft)
+    refusal = run_command("in -o draft.txt")
+    expect refusal.exit_code == 2 and refusal.stdout == "" and refusal.stderr.contains("overwrite")
+    expect read_file("draft.txt") == draft
+
+    reading = run_command("draft.txt")
+    expect reading.exit_code == 1 and reading.stderr.contains("same number")
+  })
+}
+
 test "a file that isn't a passage is replaced" with scenarios {
   with_tool(() => {
     write_file("out.svg", each("", "notes", run_command("in --direction rtl").stdout))
