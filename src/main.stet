@@ -13,7 +13,14 @@ import ./study { Study }
 claim never uses files except [files.read, io.save_or_print]
 
 claim before io.save_or_print(out, _) {
-  if out is some(path) { last holds_passage(path) returned false }
+  if out is some(path) and not is_standard_stream(path) {
+    (last io.stat(path) returned stat and stat?.kind != :file)
+      or every contents: List<u8> {
+        if io.holds(path.display(), contents) {
+          contents.is_empty() or contents.starts_with("<svg")
+        }
+      }
+  }
 }
 
 // Finds the echoes between a passage's tagged lines, and draws them as an SVG study sheet.
@@ -34,6 +41,11 @@ fn sheet_for(input: [u8], options: Options) -> Drawing {
   claim if succeeds { go_down(passage_rows(result.marks)) }
 
   sheet.draw(Study.new(passage.parse(input), options.pattern), options.direction)
+}
+
+// A sheet that's sent to one of these is printed, even if the shell has pointed it at a file.
+fn is_standard_stream(path: Path) -> Bool {
+  path.display() is "/dev/stdout" | "/dev/stderr" | "/dev/fd/1" | "/dev/fd/2"
 }
 
 // A pipe or a terminal holds nothing to lose, and reading one would wait.
