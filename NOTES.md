@@ -28,7 +28,7 @@
 4. Every echo that isn't a bracket is listed as left out.
 5. A rarer tag never counts for less than a commoner one.
 6. The comparison is fair: no mirrored or parallel arrangement scores more than the one reported.
-7. `--out` never replaces a file that reads as a passage, whichever passage is being drawn.
+7. Saving never replaces anything of mine but an empty file or an SVG picture.
 
 ## Other rules that a user would notice
 - Lines stay in the file's order, whatever their numbers are.
@@ -53,3 +53,6 @@
   sheet's own words are always in English.
 - In a list of tags, one that reads the other way is kept whole, by invisible isolating marks.
 - Brackets are thinner, and arcs fainter, when they're worth fewer points.
+- `-o` refuses a file that it can't read, and a picture that has anything before its `<svg`.
+- `-o /dev/stdout` and `-o /dev/stderr` print, whatever the shell has pointed that stream at. So do
+  /dev/fd/1 and /dev/fd/2. Under any other name, a stream that leads to a file counts as that file.

@@ -14,7 +14,7 @@ Build it with `stet build`, and open the sheets in a browser.
 
 With no file it reads standard input. `--pattern mirrored|parallel` draws that pattern even if it's
 the weaker, and the sheet says so. `--direction ltr|rtl` overrides the direction of the wording.
-`-o` replaces an earlier sheet or any other file, unless that file reads as a passage.
+`-o` replaces only a file that's empty or begins with `<svg`, as an earlier sheet does.
 The exit code is 1 for a mistake in the passage, and 2 for a wrong option or a problem with a file.
 
 ## Writing a passage
@@ -68,7 +68,8 @@ Proved of the analysis, given the tags that were read for each line:
   left-out echo under its heading, in a row with its tags, its points and its lines' numbers.
 
 Proved about saving:
-- A sheet is saved only after the program has looked in that file and found no passage.
+- A sheet is saved over a file only after the program has looked in it, and found that it's empty or
+  begins with `<svg`. That doesn't cover the shell's own `>`, or a file that changes after that look.
 
 Only tested:
 - That a well-formed file is accepted and a repeated number refused, that the title is read, that
@@ -81,7 +82,7 @@ Only tested:
 - The direction of each piece of text, which sets the order in which a viewer shows its words.
 - Writing the drawing as SVG, and printing it. test/sheets.py checks the wording, the brackets and
   the left-out list in the SVG itself.
-- That a sheet is saved whole or not at all, and that a file which holds a passage is recognized.
+- That a sheet is saved whole or not at all, and that an empty file or a picture is replaced.
 
 Checked as it runs: some indexes and sums, and that each bracket which the search picks is an echo.
 A failed check stops the program before it writes anything. It isn't proved that none fails.

@@ -14,12 +14,9 @@ claim never uses files except [files.read, io.save_or_print]
 
 claim before io.save_or_print(out, _) {
   if out is some(path) and not is_standard_stream(path) {
-    (last io.stat(path) returned stat and stat?.kind != :file)
-      or every contents: List<u8> {
-        if io.holds(path.display(), contents) {
-          contents.is_empty() or contents.starts_with("<svg")
-        }
-      }
+    (last io.stat(path) returned stat and stat?.kind != :file) or every contents: List<u8> {
+      if io.holds(path.display(), contents) { contents.is_empty() or contents.starts_with("<svg") }
+    }
   }
 }
 
@@ -48,19 +45,20 @@ fn is_standard_stream(path: Path) -> Bool {
   path.display() is "/dev/stdout" | "/dev/stderr" | "/dev/fd/1" | "/dev/fd/2"
 }
 
-// A pipe or a terminal holds nothing to lose, and reading one would wait.
-fn holds_passage(path: Path) -> Bool {
-  if io.stat(path)?.kind != :file { return false }
-  _ = passage.parse(io.read(path)) catch passage.ReadError(_) { return false }
-  true
+fn may_write_to(path: Path) -> Bool {
+  // A pipe or a terminal holds nothing to lose, and reading one would wait.
+  if is_standard_stream(path) or io.stat(path)?.kind != :file { return true }
+
+  file = io.open(path) catch io.Error { reason: :denied, .. } { return false }
+  file.size() == 0 or file.read_exact(0, 4) == "<svg".bytes
 }
 
 fn run(options: Options) {
   input = io.reader_or_stdin(options.file?.path()).read_all()
   svg = sheet_for(input, options).svg()
   out = options.out?.path()
-  if out is some(path) and holds_passage(path) {
-    fail cli.invalid("chiasm", "--out would overwrite the passage that's in that file")
+  if out is some(path) and not may_write_to(path) {
+    fail cli.invalid("chiasm", "--out may overwrite only an empty file or an SVG picture")
   }
 
   io.save_or_print(out, add => add(svg))

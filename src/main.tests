@@ -1,4 +1,5 @@
 // These tests run the real main on a simulated machine.
+import file_details
 import server/scenarios { CommandResult, check_all_or_nothing, read_file, run_command, write_file }
 import ./samples { Scheme, generated_lines }
 
@@ -57,7 +58,7 @@ test "a bad passage leaves an earlier sheet alone" with scenarios {
 test "the sheet can't replace the passage" with scenarios {
   with_tool(() => {
     refusal = run_command("in -o ./in")
-    expect refusal.exit_code == 2 and refusal.stderr.contains("would overwrite the passage")
+    expect refusal.exit_code == 2 and refusal.stderr.contains("overwrite")
     expect read_file("in") == sabbath
   })
 }
@@ -65,7 +66,7 @@ test "the sheet can't replace the passage" with scenarios {
 test "the sheet can't replace a passage that came in on standard input" with scenarios {
   with_tool(() => {
     refusal = run_command("-o in", input: sabbath)
-    expect refusal.exit_code == 2 and refusal.stderr.contains("would overwrite the passage")
+    expect refusal.exit_code == 2 and refusal.stderr.contains("overwrite")
     expect read_file("in") == sabbath
   })
 }
@@ -79,7 +80,7 @@ test "no passage is saved over, wherever the input comes from" (scheme: Scheme) 
     for source in ["kept", "in", "-", ""] {
       for input in [kept, sabbath] {
         refusal = run_command("-o kept {source}", input: input)
-        expect refusal.exit_code == 2 and refusal.stderr.contains("would overwrite the passage")
+        expect refusal.exit_code == 2 and refusal.stderr.contains("overwrite")
         expect read_file("kept") == kept
       }
     }
@@ -99,9 +100,29 @@ test "the sheet can't replace a draft that has a mistake in it" with scenarios {
   })
 }
 
-test "a file that isn't a passage is replaced" with scenarios {
+test "a file that isn't empty and doesn't begin with <svg is left alone" with scenarios {
+  kept = each("notes", "\n", "<", "<sv", "<SVG>", " <svg>", "\u{feff}<svg>", "<?xml?><svg>")
   with_tool(() => {
-    write_file("out.svg", each("", "notes", run_command("in --direction rtl").stdout))
+    write_file("out.svg", kept)
+    refusal = run_command("in -o out.svg")
+    expect refusal.exit_code == 2 and refusal.stderr.contains("overwrite")
+    expect read_file("out.svg") == kept
+  })
+}
+
+test "a file that can't be read is left alone" with scenarios {
+  with_tool(() => {
+    write_file("out.svg", "notes")
+    file_details.chmod("out.svg", 0o200)
+    refusal = run_command("-o out.svg", input: sabbath)
+    expect refusal.exit_code == 2 and refusal.stderr.contains("overwrite")
+    expect read_file("out.svg") == "notes"
+  })
+}
+
+test "an empty file or an SVG picture is replaced" with scenarios {
+  with_tool(() => {
+    write_file("out.svg", each("", "<svg", run_command("in --direction rtl").stdout))
     expect run_command("in -o out.svg") == CommandResult {}
     expect read_file("out.svg") == run_command("in").stdout
   })

@@ -12,13 +12,20 @@ ln -s passage.txt link.svg
 code=0
 "$PROGRAM" passage.txt -o link.svg 2> err || code=$?
 [ "$code" = 2 ]
-grep -q 'would overwrite the passage' err
+grep -q overwrite err
 grep -q 'tags: x' passage.txt
 
-# Looking for a passage in the output doesn't get in the way of pipes and streams.
+# Looking in the output doesn't get in the way of pipes, devices and streams.
+"$PROGRAM" passage.txt -o /dev/null
 "$PROGRAM" passage.txt -o /dev/stdout | cmp - sheet.svg
 "$PROGRAM" passage.txt -o /dev/stdout > printed.svg
 cmp printed.svg sheet.svg
+echo notes > log
+"$PROGRAM" passage.txt -o /dev/stdout >> log
+"$PROGRAM" passage.txt -o /dev/fd/1 >> log
+"$PROGRAM" passage.txt -o /dev/stderr 2>> log
+"$PROGRAM" passage.txt -o /dev/fd/2 2>> log
+echo notes | cat - sheet.svg sheet.svg sheet.svg sheet.svg | cmp - log
 mkfifo pipe
 timeout 20 "$PROGRAM" passage.txt -o pipe &
 timeout 20 cmp pipe sheet.svg
