@@ -40,6 +40,26 @@ test "a mistake in the passage exits with 1, and a missing file with 2" with sce
   })
 }
 
+test "the tags of a line that's commented out are refused, with advice" with scenarios {
+  isaiah = """
+    1 Make the heart of this people fat,
+      tags: heart
+    # 2 and make their ears heavy,
+      tags: ears
+    3 lest they hear with their ears,
+      tags: ears
+    4 and understand with their heart.
+      tags: heart
+    """
+  with_tool(
+    () => expect run_command("", input: isaiah) == CommandResult {
+      exit_code: 1,
+      stderr: "chiasm: row 4: this tags: row follows a comment that looks like a numbered line, "
+        + "so comment it out too or move the comment\n",
+    }
+  )
+}
+
 test "saves the sheet that it would print" with scenarios {
   with_tool(() => {
     expect run_command("in -o out.svg") == CommandResult {}
