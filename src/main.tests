@@ -51,13 +51,11 @@ test "the tags of a line that's commented out are refused, with advice" with sce
     4 and understand with their heart.
       tags: heart
     """
-  with_tool(
-    () => expect run_command("", input: isaiah) == CommandResult {
-      exit_code: 1,
-      stderr: "chiasm: row 4: this tags: row follows a comment that looks like a numbered line, "
-        + "so comment it out too or move the comment\n",
-    }
-  )
+  advice = "tags: follows a commented-out line, so comment it out too or move the comment"
+  with_tool(() => {
+    expect run_command("", input: isaiah)
+      == CommandResult { exit_code: 1, stderr: "chiasm: row 4: {advice}\n" }
+  })
 }
 
 test "saves the sheet that it would print" with scenarios {

@@ -30,6 +30,7 @@ pub table Mistake | message: LogLine {
   no_wording      | "expected a space and the line's wording after its number"
   repeated_number | "an earlier line has the same number"
   early_tags      | "tags: has to come after the numbered line that it describes"
+  stray_tags      | "tags: follows a commented-out line, so comment it out too or move the comment"
   second_title    | "the passage already has a title"
 }
 

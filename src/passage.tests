@@ -151,3 +151,55 @@ test "a number is refused just when it looks like an earlier one" (
     expect parse(file).lines[at + 1].number == number
   }
 }
+
+// What may be typed before a row to comment it out.
+table Hiding | text: Str {
+  hash       | "#"
+  spaced     | "# "
+  doubled    | "##\t"
+  twice      | " # # "
+  marked     | "\u{200f}#\u{200f}\u{3000}#\u{feff}"
+}
+
+table Digit | text: Str {
+  latin     | "1"
+  arabic    | "٥"
+  wide      | "７"
+}
+
+// A row that doesn't part a line from its tags.
+table Aside | text: Str {
+  blank     | ""
+  bare      | "##"
+  note      | "# Compare 2 Kings."
+  dashed    | "# - 2"
+  untitled  | "title:"
+}
+
+// A line and its rows of tags, any of which may be commented out.
+data Verse { hiding: Hiding?, digit: Digit, tag_rows: List<(Aside, Hiding?)> }
+
+test "whichever rows are commented out, a line has just its own tags, or the file is refused" (
+  verses: List<Verse>,
+) {
+  var rows: List<Text> = ["0 first"], expected: List<List<Text>> = [[]]
+  for at, verse in verses {
+    rows.push("{verse.hiding?.text else ""}{verse.digit.text}:{at} word")
+    if verse.hiding is none { expected.push([]) }
+    for (aside, hiding) in verse.tag_rows {
+      rows.push(aside.text)
+      tag = "tag {rows.size}"
+      rows.push("{hiding?.text else ""} tags: {tag}")
+      if hiding is not none { continue }
+      if verse.hiding is none {
+        expected[expected.size - 1].push(tag)
+      } else {
+        // These tags have lost their line. Following the message's advice mends the file.
+        expect parse(rows.join("\n")) fails ReadError.bad_row(rows.size, :stray_tags)
+        rows[rows.size - 1].insert(0, "#")
+      }
+    }
+  }
+
+  expect tags_of(rows.join("\n")) == expected
+}
