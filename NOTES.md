@@ -16,8 +16,6 @@
 - **Should tags be matched by a language's own rules of case?** Unicode's general rules are used.
   So Greek ἁμαρτίᾳ and ἁμαρτίαι are one tag, as are German Maße and Masse, while Turkish İman and
   iman are two. Exact matching, or an option for the language, would be the alternatives.
-- **Should a line have just one `tags:` row?** It may have several. So if a line is commented out
-  and its tags aren't, they go to the line above without a warning.
 - **Should a number that touches the first word be refused?** `1In the beginning` is read as line
   "1In", since it can't be told from a number such as 4a without a limit on the letters.
 
@@ -29,6 +27,7 @@
 5. A rarer tag never counts for less than a commoner one.
 6. The comparison is fair: no mirrored or parallel arrangement scores more than the one reported.
 7. Saving never replaces anything of mine but an empty file or an SVG picture.
+8. A line never gets the tags of a numbered line that I commented out.
 
 ## Other rules that a user would notice
 - Lines stay in the file's order, whatever their numbers are.

@@ -34,6 +34,9 @@ A passage is a UTF-8 text file:
 A line's number starts with a digit, and can't be used twice. The rest of its row is the wording, in
 which no character is special. The title and the tags are optional.
 
+To leave a line out, put `#` before it and before its `tags:` rows. Any comment that begins with a
+digit counts as such a line, so a `tags:` row between it and the next numbered line is refused.
+
 ## Scoring
 An echo is two lines that share a tag. Each shared tag earns it 120 points, divided by the number of
 other lines with that tag and rounded up: 120 for a tag on two lines, 60 on three, 40 on four. A
@@ -73,7 +76,8 @@ Proved about saving:
 
 Only tested:
 - That a well-formed file is accepted and a repeated number refused, that the title is read, that
-  each tag goes to the line above it, and that the spellings of a tag are matched.
+  each tag goes to the line above it, that a commented-out line's tags are refused, and that the
+  spellings of a tag are matched.
 - Which of several equally good arrangements is drawn.
 - That the sheet shows the headline, scores, brackets, labels, letters, center and arcs that the
   analysis found, that its other lists are right, and that no list has an extra entry. Most of these

@@ -39,8 +39,9 @@ pub type ReadError = bad_row(row: Int, mistake: Mistake) | no_lines
 
 type Reader {
   passage: Passage = Passage { title: none, lines: [] },
-  numbers: Set<Text> = Set(),          // Each as a reader sees it.
-  spellings: Map<Text, Text> = Map(),  // From a tag's key to its first spelling.
+  numbers: Set<Text> = Set(),           // Each as a reader sees it.
+  spellings: Map<Text, Text> = Map(),   // From a tag's key to its first spelling.
+  is_line_commented_out: Bool = false,  // Of the latest line, whose tags may still follow.
 }
 
 pub fn parse(input: [u8]) -> Passage {
@@ -79,7 +80,7 @@ fn Reader.read_row(edit self, bytes: [u8]) {
   // Editors put byte-order marks and direction marks at the start of a row, where nobody sees them.
   (_, row) = split_run(text, :invisible)
   first = row.chars.first() else return
-  if first == '#' { return }
+  if first == '#' { return @note_comment(row) }
   if unicode.is_digit(first) { return @add_line(row) }
 
   (keyword, some(value)) = row.cut(':') else fail Mistake.unknown_row
@@ -88,6 +89,11 @@ fn Reader.read_row(edit self, bytes: [u8]) {
     "title" => @set_title(value)
     else => fail Mistake.unknown_row
   }
+}
+
+fn Reader.note_comment(edit self, row: Str) {
+  first = row.chars.first_where(c => c != '#' and not is_invisible(c)) else return
+  if unicode.is_digit(first) { @is_line_commented_out = true }
 }
 
 fn Reader.add_line(edit self, row: Str) {
@@ -100,12 +106,14 @@ fn Reader.add_line(edit self, row: Str) {
   if wording.is_empty() { fail Mistake.no_wording }
   if not @numbers.add(as_seen(number)) { fail Mistake.repeated_number }
   @passage.lines.push(Line(number, wording))
+  @is_line_commented_out = false
 }
 
 fn Reader.add_tags(edit self, list: Str) {
   claim written(@passage.lines) == written(old @passage.lines)
 
   edit line = @passage.lines.last() else fail Mistake.early_tags
+  if @is_line_commented_out { fail Mistake.stray_tags }
   for part in unicode.split_where(list, c => is_comma(c)) {
     tag = unicode.words(part).join(" ")
     key = tag_key(tag)

@@ -51,6 +51,8 @@ expect parse("\n12  ") fails :bad_row(2, :no_wording)
 expect parse("1 a\n1 b") fails :bad_row(2, :repeated_number)
 expect parse("1 a\n1\u{200f} b") fails :bad_row(2, :repeated_number)
 expect parse("tags: x\n1 a") fails :bad_row(1, :early_tags)
+expect parse("# 1 a\ntags: x") fails :bad_row(2, :early_tags)
+expect parse("1 a\ntags: x\n# 2 Kings\ntags:") fails :bad_row(4, :stray_tags)
 expect parse("title: a\ntitle: b") fails :bad_row(2, :second_title)
 
 test "a line that follows a soft line break isn't taken for part of a tag" {
@@ -115,7 +117,7 @@ test "a file of any rows is read back, with each tag on its own line" (
           if not above.has(spelling) { above.push(spelling) }
         }
       }
-      :comment => file.add("# 1 tags: x")
+      :comment => file.add("# v1 tags: x")
       :blank => {}
     }
 
