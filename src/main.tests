@@ -58,6 +58,21 @@ test "the tags of a line that's commented out are refused, with advice" with sce
   })
 }
 
+test "a number that runs into its first word is refused, with advice" with scenarios {
+  genesis = """
+    title: Genesis 1
+    1In the beginning God created the heaven and the earth.
+      tags: earth
+    2And the earth was without form.
+      tags: earth
+    """
+  advice = "this number has two letters in a row, so put a space before the wording"
+  with_tool(() => {
+    expect run_command("", input: genesis)
+      == CommandResult { exit_code: 1, stderr: "chiasm: row 2: {advice}\n" }
+  })
+}
+
 test "saves the sheet that it would print" with scenarios {
   with_tool(() => {
     expect run_command("in -o out.svg") == CommandResult {}
