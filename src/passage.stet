@@ -28,6 +28,7 @@ pub table Mistake | message: LogLine {
   soft_break      | "this has a soft line break (U+2028 or U+2029), so retype it as an ordinary one"
   unknown_row     | "expected a numbered line, or a row that starts with tags:, title: or #"
   no_wording      | "expected a space and the line's wording after its number"
+  joined_word     | "this number has two letters in a row, so put a space before the wording"
   repeated_number | "an earlier line has the same number"
   early_tags      | "tags: has to come after the numbered line that it describes"
   stray_tags      | "tags: follows a commented-out line, so comment it out too or move the comment"

@@ -205,3 +205,50 @@ test "whichever rows are commented out, a line has just its own tags, or the fil
 
   expect tags_of(rows.join("\n")) == expected
 }
+
+// What may follow a number's first digit. A reader sees a Latin letter (L), a Greek one (G), one of
+// another script (O), something else (-), or nothing that parts two letters.
+table Piece  | text: Str          | seen: Str {
+  latin      | "a"                | "L"
+  accented   | "É"                | "L"
+  greek      | "α"                | "G"
+  breathed   | "Ἐ"                | "G"
+  hebrew     | "ב"                | "O"
+  arabic     | "ف"                | "O"
+  cyrillic   | "а"                | "O"
+  devanagari | "क"                | "O"
+  chinese    | "道"               | "O"
+  hangul     | "\u{1110}\u{1162}" | "O"
+  gothic     | "𐌰"                | "O"
+  digit      | "2"                | "-"
+  colon      | ":"                | "-"
+  accent     | "\u{301}"          | ""
+  subscript  | "\u{345}"          | ""
+  point      | "\u{5b0}"          | ""
+  vowel_sign | "\u{93f}"          | ""
+  circle     | "\u{20dd}"         | ""
+  rtl_mark   | "\u{200f}"         | ""
+  filler     | "\u{3164}"         | ""
+}
+
+fn expect_read_as_seen(pieces: [Piece]) {
+  number = "1" + pieces.map(piece => piece.text).join("")
+  seen = pieces.map(piece => piece.seen).join("")
+  if ["LL", "LO", "GL", "GG", "GO", "OL", "OG", "OO"].any(pair => seen.contains(pair)) {
+    expect parse("{number} word") fails :bad_row(1, :joined_word)
+  } else {
+    expect parse("{number} word").lines == [Line(number, "word")]
+  }
+}
+
+test "a number is refused just when it could hold a word, in any script" (pieces: List<Piece>) {
+  expect_read_as_seen(pieces)
+}
+
+test "every short number is refused just when it could hold a word" {
+  for first in Piece.all {
+    for second in Piece.all {
+      for third in Piece.all { expect_read_as_seen([first, second, third]) }
+    }
+  }
+}
