@@ -16,8 +16,6 @@
 - **Should tags be matched by a language's own rules of case?** Unicode's general rules are used.
   So Greek ἁμαρτίᾳ and ἁμαρτίαι are one tag, as are German Maße and Masse, while Turkish İman and
   iman are two. Exact matching, or an option for the language, would be the alternatives.
-- **Should a number that touches the first word be refused?** `1In the beginning` is read as line
-  "1In", since it can't be told from a number such as 4a without a limit on the letters.
 
 ## Rules that must always hold
 1. My passage's wording and line order never change.
@@ -33,6 +31,8 @@
 - Lines stay in the file's order, whatever their numbers are.
 - Two numbers are the same if they differ only in invisible marks or in how an accent was typed.
   Case counts, so 4a and 4A are two lines.
+- A number's two letters in a row may be in any script, with accents, vowel points or invisible
+  marks between them. A letter is whatever Unicode calls one, including ʾ and the Arabic tatweel.
 - Space around a line's wording is dropped, and space inside it is kept. A control character other
   than a tab is refused, since SVG can't hold it.
 - A soft line break (U+2028 or U+2029) is refused, since it may or may not be meant to end a row.

@@ -34,6 +34,10 @@ A passage is a UTF-8 text file:
 A line's number starts with a digit, and can't be used twice. The rest of its row is the wording, in
 which no character is special. The title and the tags are optional.
 
+A number with two letters in a row is refused, so that `1In the beginning` doesn't lose its first
+word. The exception is a Latin letter and then a Greek one, as in `4aα`. A word of one letter can't
+be told from a number such as `4a`, so `1O Lord` is still line "1O".
+
 To leave a line out, put `#` before it and before its `tags:` rows. Any comment that begins with a
 digit counts as such a line, so a `tags:` row between it and the next numbered line is refused.
 
@@ -75,9 +79,9 @@ Proved about saving:
   begins with `<svg`. That doesn't cover the shell's own `>`, or a file that changes after that look.
 
 Only tested:
-- That a well-formed file is accepted and a repeated number refused, that the title is read, that
-  each tag goes to the line above it, that a commented-out line's tags are refused, and that the
-  spellings of a tag are matched.
+- That a well-formed file is accepted, that the title is read, that each tag goes to the line above
+  it, and that the spellings of a tag are matched.
+- That a repeated number, one that runs into a word and a commented-out line's tags are refused.
 - Which of several equally good arrangements is drawn.
 - That the sheet shows the headline, scores, brackets, labels, letters, center and arcs that the
   analysis found, that its other lists are right, and that no list has an extra entry. Most of these

@@ -105,6 +105,7 @@ fn Reader.add_line(edit self, row: Str) {
   (number, rest) = split_run(row, :unspaced)
   wording = unicode.trim(rest)
   if wording.is_empty() { fail Mistake.no_wording }
+  if holds_word(number) { fail Mistake.joined_word }
   if not @numbers.add(as_seen(number)) { fail Mistake.repeated_number }
   @passage.lines.push(Line(number, wording))
   @is_line_commented_out = false
@@ -152,6 +153,16 @@ fn split_run(text: Str, run: Run) -> (Str, Str) {
   (text[..size], text[size..])
 }
 
+// Two letters in a row are taken for a word, unless they name a part of a verse, as in 4aα.
+fn holds_word(number: Str) -> Bool {
+  bare = as_seen(number).char_list().filter(c => not is_mark(c))
+  any at in 1..bare.size {
+    unicode.is_letter(bare[at - 1])
+      and unicode.is_letter(bare[at])
+      and (unicode.script(bare[at - 1]), unicode.script(bare[at])) is not (:latin, :greek)
+  }
+}
+
 // Two tags are the same if they look the same, but for case and the size of their spaces.
 fn tag_key(tag: Str) -> Text { unicode.name_key(unicode.words(as_seen(tag)).join(" ")) }
 
@@ -173,6 +184,11 @@ fn is_comma(c: Char) -> Bool {
 }
 
 fn is_invisible(c: Char) -> Bool { c.is_space() or unicode.is_default_ignorable(c) }
+
+// An accent, a vowel point or the like.
+fn is_mark(c: Char) -> Bool {
+  unicode.category(c) is :nonspacing_mark | :spacing_mark | :enclosing_mark
+}
 
 // XML can't hold these, and to drop or replace one would change the wording.
 fn is_unprintable(c: Char) -> Bool {

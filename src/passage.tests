@@ -48,6 +48,8 @@ expect parse("1 a\u{ffff}") fails :bad_row(1, :unprintable)
 expect parse("1 a\nand more") fails :bad_row(2, :unknown_row)
 expect parse("1 a\ntag: x") fails :bad_row(2, :unknown_row)
 expect parse("\n12  ") fails :bad_row(2, :no_wording)
+expect parse(each("1בְּרֵאשִׁית בָּרָא", "1Ἐν ἀρχῇ", "4aαβ a")) fails :bad_row(1, :joined_word)
+expect parse("1O Lord\n4aα a").lines.map(line => line.number) == ["1O", "4aα"]
 expect parse("1 a\n1 b") fails :bad_row(2, :repeated_number)
 expect parse("1 a\n1\u{200f} b") fails :bad_row(2, :repeated_number)
 expect parse("tags: x\n1 a") fails :bad_row(1, :early_tags)
@@ -143,7 +145,9 @@ test "a number is refused just when it looks like an earlier one" (
 ) {
   var file = "0 first\n", seen = Set<Text>()
   for at, (middle, last) in numbers {
-    number = "1{middle.text}{last.text}"
+    // A dot keeps two letters from being taken for a word.
+    dot = if [middle, last].all(suffix => suffix.seen is "a" | "A" | "é") { "." } else { "" }
+    number = "1{middle.text}{dot}{last.text}"
     file.add("{number} word\n")
     if not seen.add("1{middle.seen}{last.seen}") {
       expect parse(file) fails ReadError.bad_row(at + 2, :repeated_number)
