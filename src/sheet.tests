@@ -212,6 +212,31 @@ test "only a mirror is given a center" {
   expect sheet_of(lines_of("a b")).texts(:landmark).is_empty()
 }
 
+const centers_heading = "Other centers, by innermost bracket"
+
+// Reads the pairs under that heading, such as "5 & 6".
+fn Drawing.other_centers(self) -> List<Text> {
+  headings = @captions(:heading)
+  top = headings.first_where(found => found.text == centers_heading)?.at.y else return []
+  bottom = headings.first_where(found => found.at.y > top)?.at.y else @height
+  rows = @captions(:listed_lines).filter(row => top < row.at.y < bottom)
+  rows.map(row => row.text).join("").split(',').map(pair => pair.trim().replace("\u{a0}", " "))
+}
+
+test "a center that's one of two says so, and names the other" {
+  sheet = sheet_of(lines_of("x x a a b b x"))
+  expect sheet.texts(:landmark) == ["center"]
+  expect sheet.brackets().map(bracket => sheet.line_at(bracket.points[0].y) + 1) == [1, 3]
+  expect sheet.texts(:note)[4] == "This center is one of 2 that score equally."
+  expect sheet.other_centers() == ["5 & 6"]
+}
+
+test "couplets are no pattern, and have no center or second half" {
+  sheet = sheet_of(lines_of("a a b b c c"), each(none, :mirrored, :parallel))
+  expect sheet.texts(:heading)[0].starts_with("No pattern") and sheet.brackets().size == 1
+  expect not sheet.svg().lower_ascii().contains("center") and sheet.texts(:landmark).is_empty()
+}
+
 fn headline_of(scheme: Str, wanted: Shape? = none) -> Text {
   sheet_of(lines_of(scheme), wanted).texts(:heading)[0]
 }
