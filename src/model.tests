@@ -12,6 +12,8 @@ pub data Outcome {
   drawn: List<Link>,
   other: List<Link>,
   left_out: List<Link>,
+  has_pattern: Bool,
+  other_centers: List<Link>,
 }
 
 pub fn outcome(lines: [Line], wanted: Shape?) -> Outcome {
@@ -39,7 +41,14 @@ pub fn outcome(lines: [Line], wanted: Shape?) -> Outcome {
     best(each_shape, candidates, lines.size)
   }) else panic("there are two shapes")
 
-  Outcome { headline, shape, drawn, other, left_out: links.filter(link => not drawn.has(link)) }
+  left_out = links.filter(link => not drawn.has(link))
+  best_mirrors = arrangements(:mirrored, [], links).filter(found => score(found) == mirrored)
+  innermost = best_mirrors.filter_map(found => found.last())
+  other_centers = links.filter(
+    link => has_pattern and shape == :mirrored and innermost.has(link) and drawn.last() != link
+  )
+
+  Outcome { headline, shape, drawn, other, left_out, has_pattern, other_centers }
 }
 
 pub fn score(links: [Link]) -> Int { links.sum(link => link.points) }

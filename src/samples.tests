@@ -70,3 +70,12 @@ pub fn with_long_tags(lines: [Line]) -> List<Line> {
     longer
   })
 }
+
+// The same passage with numbers that can't be worked out from a line's position, and that go down.
+pub fn with_own_numbers(lines: [Line]) -> List<Line> {
+  List.filled_by(lines.size, at => {
+    var renumbered = Line("{99 - at}:{at % 3}a", lines[at].wording)
+    for tag in lines[at].tags { renumbered.add_tag(tag) }
+    renumbered
+  })
+}

@@ -1,7 +1,7 @@
 import ./model { Link }
 import ./passage { Line, Passage }
 import ./patterns { Shape }
-import ./samples { Scheme, generated_lines, lines_of, with_long_tags }
+import ./samples { Scheme, generated_lines, lines_of, with_long_tags, with_own_numbers }
 
 fn sheet_of(lines: [Line], wanted: Shape? = none) -> Drawing {
   draw(Study.new(Passage { title: none, lines }, wanted))
@@ -164,9 +164,10 @@ test "the center is what's inside the innermost bracket, and a parallel's halves
 ) {
   lines = generated_lines(scheme)
   sheet = sheet_of(lines, shape)
-  drawn = model.outcome(lines, shape).drawn
+  model.Outcome { drawn, has_pattern, .. } = model.outcome(lines, shape)
   panels = sheet.panels("center") + sheet.panels("second-half")
-  expect panels.size == min(drawn.size, 1)
+  expect panels.size == if has_pattern and not drawn.is_empty() { 1 } else { 0 }
+  expect sheet.texts(:landmark).size == panels.size
   panel = panels.first() else return
   levels = sheet.captions(:number).map(number => number.at.y)
   lines_above = levels.count(y => y < panel.corner.y)
@@ -235,6 +236,37 @@ test "couplets are no pattern, and have no center or second half" {
   sheet = sheet_of(lines_of("a a b b c c"), each(none, :mirrored, :parallel))
   expect sheet.texts(:heading)[0].starts_with("No pattern") and sheet.brackets().size == 1
   expect not sheet.svg().lower_ascii().contains("center") and sheet.texts(:landmark).is_empty()
+}
+
+fn expect_centers_as_modeled(lines: [Line], wanted: Shape?) {
+  sheet = sheet_of(lines, wanted)
+  others = model.outcome(lines, wanted).other_centers
+  expected: List<Text> =
+    others.map(link => "{lines[link.first].number} & {lines[link.second].number}")
+  expect sheet.other_centers() == expected
+
+  notes = sheet.captions(:note)
+  if others.is_empty() {
+    expect not (sheet.texts(:note) + sheet.texts(:heading)).any(text => text.contains("center"))
+    return
+  }
+
+  // The count is between the scores and the passage, and the list follows the left-out one.
+  expect notes[4].text == "This center is one of {others.size + 1} that score equally."
+  expect notes[3].at.y < notes[4].at.y < sheet.captions(:number)[0].at.y
+  headings = sheet.texts(:heading)
+  expect headings[2].starts_with("Left out") and headings[3] == centers_heading
+}
+
+test "a marked center comes with every other that scores as well, and no more" (
+  scheme: Scheme,
+  wanted: Shape?,
+) {
+  expect_centers_as_modeled(with_own_numbers(generated_lines(scheme)), wanted)
+}
+
+test "every small passage names the centers that the notes give" {
+  for scheme in samples.small_schemes() { expect_centers_as_modeled(lines_of(scheme), :mirrored) }
 }
 
 fn headline_of(scheme: Str, wanted: Shape? = none) -> Text {
