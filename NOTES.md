@@ -46,7 +46,8 @@
 - If neither shape beats a single echo, that bracket is drawn and the sheet says "No pattern", even
   if several lighter brackets add up to as much.
 - A mirror's center is all the lines inside its innermost bracket, or the gap there if it has none.
-  A parallel has no center, and the start of its second half is marked instead.
+  A parallel has no center, and the start of its second half is marked instead. A "No pattern"
+  sheet marks neither.
 - The sheet reads the way that most of the wording's letters do. A line, title or list of tags
   keeps its own direction if its first letter and most of its letters read the other way. The
   sheet's own words are always in English.

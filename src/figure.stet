@@ -111,7 +111,7 @@ pub fn Plan.draw(
   proved require passage_rows(marks).is_empty()
   claim spell(passage_rows(marks), written(study.passage.lines)) and go_down(passage_rows(marks))
 
-  turn = outline.turn(study.chosen)
+  turn = outline.turn(study)
   bands = @bands(study, turn, top)
   if turn is some(place) { @draw_turn(study, place, bands, edit marks) }
   for index, bracket in study.chosen.brackets {

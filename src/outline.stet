@@ -1,5 +1,6 @@
 // Turns an arrangement into an outline: each line's indent and letter, and where the passage turns.
 import ./patterns { Arrangement }
+import ./study { Study }
 
 // A line's part in a bracket. `index` is the bracket's place in its arrangement.
 pub data End { index: Size, is_answer: Bool }
@@ -48,7 +49,9 @@ pub type Turn =
   | lines(first: Size, last: Size)  // The lines inside a mirror's innermost bracket.
   | above(line: Size)
 
-pub fn turn(arrangement: Arrangement) -> Turn? {
+pub fn turn(study: Study) -> Turn? {
+  if not study.has_pattern() { return none }
+  arrangement = study.chosen
   match arrangement.shape {
     :mirrored => {
       inner = (try arrangement.brackets.last()).pair

@@ -15,7 +15,8 @@ expect outline_of("a b") == ".0 .0"
 expect [0, 25, 26, 701, 702].map(index => End { index, is_answer: false }.letter())
   == ["A", "Z", "AA", "ZZ", "AAA"]
 
-expect turn(study_of("a b . . b a").chosen) == :lines(2, 3)
-expect turn(study_of("a b b a").chosen) == :above(2)
-expect turn(study_of("a b . a b").chosen) == :above(3)
-expect turn(study_of("a b").chosen) is none
+expect turn(study_of("a b . . b a")) == :lines(2, 3)
+expect turn(study_of("a b b a")) == :above(2)
+expect turn(study_of("a b . a b")) == :above(3)
+expect turn(study_of("a b")) is none
+expect turn(study_of("a b a", each(none, :mirrored, :parallel))) is none

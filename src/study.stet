@@ -145,6 +145,8 @@ pub fn Study.verdict(self) -> Verdict {
   }
 }
 
+pub fn Study.has_pattern(self) -> Bool { @verdict() is :tie | :stronger(_) }
+
 // The sheet never finds a pattern, or calls a tie, on the strength of one bracket.
 pub proof fn a_pattern_takes_two_brackets(study: Study) {
   claim if study.verdict() == :tie {
