@@ -228,6 +228,34 @@ fn Grid.echo_at(self, pair: Pair) -> Echo {
   @echoes.first_where(echo => echo.pair == pair) else panic("only an echo puts points in the grid")
 }
 
+// Returns the innermost bracket of each mirror that scores `best`, the most that any mirror does.
+// Such an echo makes up that score together with the best brackets around it.
+pub fn Grid.centers(self, best: Int) -> List<Echo> {
+  var centers = List<Echo>(), first = 0, outer = List.filled(@points.size, 0)
+  for echo in @echoes {
+    while first < echo.pair.first {
+      outer = @outer_row(first, outer)
+      first += 1
+    }
+
+    if echo.points + outer[echo.pair.second] == best { centers.push(echo) }
+  }
+
+  centers
+}
+
+// `above` has, for each later line, the most points that a mirror can have around that line and
+// `first`. Returns the same for the line after `first`.
+fn Grid.outer_row(self, first: Size, above: [Int]) -> List<Int> {
+  var scores = List.filled(@points.size, 0)
+  for second in reverse 0..@points.size - 1 {
+    paired = @points[first][second + 1] + above[second + 1]
+    scores[second] = max(paired, max(above[second], scores[second + 1]))
+  }
+
+  scores
+}
+
 // The rest of this file is the proof that the search misses nothing.
 
 spec fn Grid.is_split_by(self, halves: Halves) -> Bool {

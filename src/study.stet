@@ -9,6 +9,8 @@ pub type Study {
   pub readonly chosen: Arrangement,
   pub readonly other: Arrangement,  // The best arrangement of the other shape.
   pub readonly left_out: List<Echo>,
+  // If a mirror is chosen, the innermost bracket of each mirror that scores as much.
+  centers: List<Echo>,
 }
   // A bracket names the tags that both of its lines carry, and so does an echo that's left out.
   claim every echo in @chosen.brackets { is_echo(@passage.lines, echo) }
@@ -74,7 +76,8 @@ pub fn Study.new(passage: Passage, wanted: Shape?) -> Study {
   proof grid_is_fair(passage.lines, grid, chosen.shape, chosen.points)
   proof grid_is_fair(passage.lines, grid, other.shape, other.points)
   left_out = grid.echoes.filter(echo => not chosen.brackets.has(echo))
-  Study { passage, chosen, other, left_out }
+  centers: List<Echo> = if chosen.shape is :mirrored { grid.centers(chosen.points) } else { [] }
+  Study { passage, chosen, other, left_out, centers }
 }
 
 // Returns the best mirrored and parallel arrangements. Several brackets that only add up to one
@@ -146,6 +149,12 @@ pub fn Study.verdict(self) -> Verdict {
 }
 
 pub fn Study.has_pattern(self) -> Bool { @verdict() is :tie | :stronger(_) }
+
+// The centers that score as well as the one that's marked, by their innermost brackets.
+pub fn Study.other_centers(self) -> List<Echo> {
+  if not @has_pattern() { return [] }
+  @centers.filter(echo => @chosen.brackets.last() != echo)
+}
 
 // The sheet never finds a pattern, or calls a tie, on the strength of one bracket.
 pub proof fn a_pattern_takes_two_brackets(study: Study) {

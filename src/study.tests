@@ -48,6 +48,7 @@ fn expect_as_modeled(lines: [Line], wanted: Shape?) {
   expect as_links(study.chosen.brackets) == expected.drawn
   expect as_links(study.other.brackets) == expected.other
   expect as_links(study.left_out) == expected.left_out
+  expect as_links(study.other_centers()) == expected.other_centers
 }
 
 test "the brackets and the ties are as the notes say" (scheme: Scheme, wanted: Shape?) {
