@@ -10,9 +10,6 @@
   of a second mirror are listed as left out.
 - **Which pattern is "chosen"?** The one with more points. On a tie the mirror is drawn, and the
   sheet says that it's a tie.
-- **Should the sheet say when its center is one of several?** It doesn't. Tags `a b b a c d d c`
-  get a center in the first mirror, though the second is as good, and a "No pattern" sheet still
-  marks the center of its one bracket. It could announce the tie, and leave that mark out.
 - **Should tags be matched by a language's own rules of case?** Unicode's general rules are used.
   So Greek ἁμαρτίᾳ and ἁμαρτίαι are one tag, as are German Maße and Masse, while Turkish İman and
   iman are two. Exact matching, or an option for the language, would be the alternatives.
@@ -26,6 +23,7 @@
 6. The comparison is fair: no mirrored or parallel arrangement scores more than the one reported.
 7. Saving never replaces anything of mine but an empty file or an SVG picture.
 8. A line never gets the tags of a numbered line that I commented out.
+9. When a center is marked, every center that scores as well is named, and no other.
 
 ## Other rules that a user would notice
 - Lines stay in the file's order, whatever their numbers are.
@@ -41,8 +39,10 @@
 - Arabic and CJK commas separate tags too, and a line may have several `tags:` rows.
 - Tags on only one line are listed, which shows up misspellings.
 - Of equally good arrangements, the one that turns nearest the middle of the passage is drawn. Then
-  the earlier turn is preferred, earlier lines, and a mirror's wider brackets. Such ties aren't
-  announced.
+  the earlier turn is preferred, earlier lines, and a mirror's wider brackets. Such ties are only
+  announced if a center is marked and they'd give it another innermost bracket.
+- Other centers are listed in the file's order, by first line and then second. A mirror that's drawn
+  by request has them too, even if it's just one bracket.
 - If neither shape beats a single echo, that bracket is drawn and the sheet says "No pattern", even
   if several lighter brackets add up to as much.
 - A mirror's center is all the lines inside its innermost bracket, or the gap there if it has none.

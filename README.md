@@ -46,6 +46,9 @@ An echo is two lines that share a tag. Each shared tag earns it 120 points, divi
 other lines with that tag and rounded up: 120 for a tag on two lines, 60 on three, 40 on four. A
 pattern scores the sum of its brackets, and a line is in at most one bracket.
 
+If the best mirrors don't all have the same innermost bracket, a sheet that marks a center says how
+many score equally, and lists the others. A "No pattern" sheet marks no center.
+
 The time grows with the cube of the number of lines. 1,000 lines take about a second, and 3,000
 about 25 seconds.
 

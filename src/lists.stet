@@ -46,6 +46,14 @@ fn Row.new(tags: [Text], points: Int, group: [Echo], numbers: [Text]) -> Row {
   }
 }
 
+// The other centers' line numbers. They aren't grouped by their tags, so that they stay in order.
+pub fn other_centers(study: Study) -> Text {
+  numbers = listed_numbers(study.passage.lines)
+  study.other_centers()
+    .map(echo => pair_text(numbers[echo.pair.first], numbers[echo.pair.second]))
+    .join(",  ")
+}
+
 // Numbers such as 3a and 4ב would be shuffled with their neighbors in a list, unless each is put
 // between Unicode's isolating marks.
 fn listed_numbers(lines: [Line]) -> List<Text> {

@@ -75,6 +75,10 @@ fn Page.add_comparison(edit self, study: Study) {
   @y += 4
   @add_bar(study, study.chosen, ink)
   @add_bar(study, study.other, "#a39b8b")
+  others = study.other_centers().size
+  if others > 0 {
+    @add_paragraph(:note, "This center is one of {others + 1} that score equally.", ink)
+  }
 }
 
 fn Page.add_bar(edit self, study: Study, arrangement: Arrangement, color: Str) {
@@ -102,6 +106,7 @@ fn Page.add_lists(edit self, study: Study) {
     @add_list(Listing("In the {study.chosen.shape.name} pattern", study.chosen.brackets, lines))
     spec start = all_text(@marks).size
     @add_list(lists.left_out(study))
+    @add_other_centers(study)
     other_name = "For comparison, the best {study.other.shape.name} pattern"
     @add_list(Listing(other_name, study.other.brackets, lines))
     prove appears_at(all_text(@marks), lists.left_out(study).printed(), start)
@@ -143,6 +148,13 @@ fn Page.add_list(edit self, listing: Listing) {
     @y = max(tags_end, max(points_end, pairs_end))
   }
 
+  @y += 14
+}
+
+fn Page.add_other_centers(edit self, study: Study) {
+  if study.other_centers().is_empty() { return }
+  @add_paragraph(:heading, "Other centers, by innermost bracket", ink)
+  @add_paragraph(:listed_lines, lists.other_centers(study), ink)
   @y += 14
 }
 

@@ -269,6 +269,15 @@ test "every small passage names the centers that the notes give" {
   for scheme in samples.small_schemes() { expect_centers_as_modeled(lines_of(scheme), :mirrored) }
 }
 
+test "a long list of centers wraps, and loses none" {
+  // Any one of the 40 couplets can be the center.
+  scheme = List.filled_by(40, at => "{Char.of(u32(0x4e00 + at)) else '.'} ".repeat(2)).join("")
+  sheet = sheet_of(lines_of("x {scheme} x"))
+  expect sheet.texts(:note)[4] == "This center is one of 40 that score equally."
+  expected: List<Text> = List.filled_by(40, at => "{2 * at + 2} & {2 * at + 3}")
+  expect sheet.other_centers() == expected.filter(pair => pair != "40 & 41")
+}
+
 fn headline_of(scheme: Str, wanted: Shape? = none) -> Text {
   sheet_of(lines_of(scheme), wanted).texts(:heading)[0]
 }
