@@ -73,6 +73,33 @@ test "a number that runs into its first word is refused, with advice" with scena
   })
 }
 
+test "two forms of a Greek word are two tags, and make no bracket" with scenarios {
+  greek = """
+    4aα ὁ λόγος ἐν ἁμαρτίᾳ
+    # Compare 2 Kings.
+      tags: λόγος
+      tags: ἁμαρτίᾳ
+    # 4aβ καὶ ἐγένετο
+    #  tags: ἐγένετο
+    4b ὁ λόγος
+      tags: ΛΌΓΟΣ
+    5 αἱ ἁμαρτίαι
+      tags: ἁμαρτίαι
+    """
+  with_tool(() => {
+    write_file("old.svg", "<svg xmlns=\"http://www.w3.org/2000/svg\"></svg>\n")
+    expect run_command("-o old.svg", input: greek) == CommandResult {}
+    svg = read_file("old.svg") else panic("the sheet was saved")
+    (_, some(lone_tags)) = svg.cut_text("Tags on only one line") else panic("no tag is alone")
+    expect lone_tags.contains(">ἁμαρτίᾳ, ἁμαρτίαι</text>")
+    expect svg.count(`class="bracket"`) == 1 and not svg.contains("center")
+    expect svg.lines()
+      .filter(row => row.contains(`class="tag"`))
+      .all(row => row.contains(">λόγος<"))
+    expect svg.contains(">\u{2068}4aα\u{2069}\u{a0}&amp;\u{a0}\u{2068}4b\u{2069}</text>")
+  })
+}
+
 test "saves the sheet that it would print" with scenarios {
   with_tool(() => {
     expect run_command("in -o out.svg") == CommandResult {}
