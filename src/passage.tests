@@ -256,3 +256,55 @@ test "every short number is refused just when it could hold a word" {
     }
   }
 }
+
+// A Greek letter, and what a reader sees of it apart from case. A subscript is written as |.
+table Greek       | text: Str          | seen: Str {
+  alpha           | "α"                | "a"
+  capital         | "Α"                | "a"
+  iota            | "ι"                | "i"
+  capital_iota    | "Ι"                | "i"
+  acute           | "\u{3ac}"          | "a/"
+  acute_iota      | "\u{3af}"          | "i/"
+  under           | "\u{1fb3}"         | "a|"
+  under_typed     | "α\u{345}"         | "a|"
+  under_joined    | "α\u{200d}\u{345}" | "a|"
+  under_capital   | "\u{1fbc}"         | "a|"
+  under_spaced    | "\u{1fb3} α"       | "a| a"
+  both            | "\u{1fb4}"         | "a/|"
+  accent_first    | "Α\u{301}\u{345}"  | "a/|"
+  subscript_first | "α\u{345}\u{301}"  | "a/|"
+  accent_added    | "\u{1fb3}\u{301}"  | "a/|"
+}
+
+test "two Greek words are one tag just when their letters, accents and subscripts agree" {
+  var words = List<List<Greek>>()
+  for first in Greek.all {
+    words.push([first])
+    for second in Greek.all { words.push([first, second]) }
+  }
+
+  var file = "", expected = List<List<Text>>(), spellings = Map<Text, Text>()
+  for at, word in words {
+    typed = word.map(letter => letter.text).join("")
+    file.add("{at} word\ntags: {typed}\n")
+    expected.push([spellings.get_or_insert(word.map(letter => letter.seen).join(""), typed)])
+  }
+
+  for at, tags in tags_of(file) { expect tags == expected[at] }
+}
+
+test "every letter keeps its iota subscript, and any other is matched by Unicode's rules" {
+  for code in 0x21..=0x1ffff {
+    c = Char.of(u32(code)) else continue
+    if is_invisible(c) { continue }
+    parts = unicode.nfd("{c}")
+    expect tag_key("{c}") == tag_key(parts)
+    if parts.contains("\u{345}") {
+      for other in ["ι", ""] {
+        expect tag_key("{c}") != tag_key(parts.replace("\u{345}", other))
+      }
+    } else {
+      expect tag_key("{c}") == unicode.name_key("{c}")
+    }
+  }
+}
