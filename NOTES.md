@@ -10,9 +10,6 @@
   of a second mirror are listed as left out.
 - **Which pattern is "chosen"?** The one with more points. On a tie the mirror is drawn, and the
   sheet says that it's a tie.
-- **Should tags be matched by a language's own rules of case?** Unicode's general rules are used.
-  So Greek ἁμαρτίᾳ and ἁμαρτίαι are one tag, as are German Maße and Masse, while Turkish İman and
-  iman are two. Exact matching, or an option for the language, would be the alternatives.
 
 ## Rules that must always hold
 1. My passage's wording and line order never change.
@@ -34,8 +31,9 @@
 - Space around a line's wording is dropped, and space inside it is kept. A control character other
   than a tab is refused, since SVG can't hold it.
 - A soft line break (U+2028 or U+2029) is refused, since it may or may not be meant to end a row.
-- Tags match regardless of case, extra spaces, invisible marks and how an accent was typed. Accents
-  and vowel points themselves count. A tag is shown as it was first spelled.
+- A tag is shown as it was first spelled.
+- An iota subscript is the combining mark U+0345, by itself or as part of a letter such as ᾳ or ᾼ.
+  Unicode's free-standing forms aren't: U+1FBE is the letter ι, and U+037A matches only itself.
 - Arabic and CJK commas separate tags too, and a line may have several `tags:` rows.
 - Tags on only one line are listed, which shows up misspellings.
 - Of equally good arrangements, the one that turns nearest the middle of the passage is drawn. Then

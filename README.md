@@ -38,6 +38,11 @@ A number with two letters in a row is refused, so that `1In the beginning` doesn
 word. The exception is a Latin letter and then a Greek one, as in `4aα`. A word of one letter can't
 be told from a number such as `4a`, so `1O Lord` is still line "1O".
 
+Tags match regardless of case, extra spaces, invisible marks and how an accent was typed. Accents,
+vowel points and iota subscripts themselves count, so ἁμαρτίᾳ and ἁμαρτίαι are two tags. Case
+follows Unicode's general rules, and not a language's own. So German Maße and Masse are one tag,
+while Turkish İman and iman are two.
+
 To leave a line out, put `#` before it and before its `tags:` rows. Any comment that begins with a
 digit counts as such a line, so a `tags:` row between it and the next numbered line is refused.
 

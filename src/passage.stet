@@ -164,7 +164,12 @@ fn holds_word(number: Str) -> Bool {
 }
 
 // Two tags are the same if they look the same, but for case and the size of their spaces.
-fn tag_key(tag: Str) -> Text { unicode.name_key(unicode.words(as_seen(tag)).join(" ")) }
+fn tag_key(tag: Str) -> Text {
+  // Folding case would turn an iota subscript into the letter ι. No tag holds a comma, so one
+  // stands in for it.
+  spelled = unicode.nfd(as_seen(tag)).replace("\u{345}", ",")
+  unicode.name_key(unicode.words(spelled).join(" "))
+}
 
 // Leaves out the characters that the scholar can't see, and how an accent was typed.
 fn as_seen(text: Str) -> Text {

@@ -28,6 +28,7 @@ test "a tag is the same however it was typed, and counts once on a line" {
     == [["ليل", "نهار"], ["信", "美", "言"], []]
 }
 
+expect tags_of("1 a\ntags: Maße, Masse, İman, iman") == [["Maße", "İman", "iman"]]
 expect tags_of("1 a\ntags: 信\u{ff64}美") == [["信", "美"]]
 
 test "tags are separated by every form that Unicode has of the three commas, and nothing else" {
