@@ -198,6 +198,52 @@ test "each mirrored bracket is drawn inside the one before" (scheme: Scheme) {
   }
 }
 
+// The smallest box around each straight piece of the stroke, as left, top, right and bottom.
+fn Stroke.boxes(self) -> List<(Int, Int, Int, Int)> {
+  pad = @thickness.ceil_div(2)
+  List.filled_by(@points.size - 1, at => {
+    (a, b) = (@points[at], @points[at + 1])
+    (min(a.x, b.x) - pad, min(a.y, b.y) - pad, max(a.x, b.x) + pad, max(a.y, b.y) + pad)
+  })
+}
+
+fn expect_apart(brackets: [Stroke]) {
+  for at, bracket in brackets {
+    for (left, top, right, bottom) in brackets[..at].flat_map(earlier => earlier.boxes()) {
+      for box in bracket.boxes() {
+        expect box.2 < left or right < box.0 or box.3 < top or bottom < box.1
+      }
+    }
+  }
+}
+
+type Depth = Int where 0 <= it <= 40
+
+test "no two brackets of a mirror touch, however deep it is" (depth: Depth, core: Scheme) {
+  wings: List<Text> = List.filled_by(depth, at => "{Char.of(u32(0x4e00 + at)) else '.'}")
+  words: List<Text> = wings + core.map(tagging => "{tagging.letters}") + wings.reversed()
+  brackets = sheet_of(with_long_tags(lines_of(words.join(" "))), :mirrored).brackets()
+  expect brackets.size >= depth
+  expect_apart(brackets)
+}
+
+// Seven brackets and one arc, on lines 11 to 24.
+fn deep_sheet() -> Drawing {
+  var file = ""
+  for at, tags in "a b,z c,z d e f g g f e d c b a".words().list() {
+    file.add("{at + 11} line {at + 11}\n  tags: {tags}\n")
+  }
+
+  sheet_of(passage.parse(file).lines)
+}
+
+test "a mirror of seven brackets has none that touch, and just one center" {
+  sheet = deep_sheet()
+  expect sheet.brackets().size == 7
+  expect_apart(sheet.brackets())
+  expect not sheet.svg().contains("Other centers") and not sheet.svg().contains("score equally")
+}
+
 test "lines step in to a shaded center, and out again" {
   sheet = sheet_of(lines_of("a b . b a"))
   rows = sheet.captions(:wording)

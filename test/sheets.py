@@ -39,7 +39,7 @@ def check(lines, is_rtl, *options):
 
     # Both arms of a bracket name what its lines share.
     labels = {int(label.get("y")): label.text for label in of_class(sheet, "tag")}
-    brackets = []
+    brackets, spines = [], []
     for bracket in of_class(sheet, "bracket"):
         arms = sorted({int(point.split(",")[1]) for point in bracket.get("points").split()})
         first, second = (sum(level < y for level in levels) for y in arms)
@@ -47,9 +47,13 @@ def check(lines, is_rtl, *options):
             [label] = [labels[near] for near in range(y - 12, y) if near in labels]
             assert set(label.split(", ")) == lines[first][1] & lines[second][1]
         brackets.append((first, second))
+        xs = [int(point.split(",")[0]) for point in bracket.get("points").split()]
+        spines.append(-max(xs) if is_rtl else min(xs))
 
     if of_class(sheet, "center"):
         assert all(a < c < d < b for (a, b), (c, d) in itertools.combinations(brackets, 2))
+        # An inner bracket also stands clear of the outer one's spine, which is up to 3 pixels thick.
+        assert all(outer + 3 < inner for outer, inner in zip(spines, spines[1:]))
     else:
         assert all(a < c < b < d for (a, b), (c, d) in itertools.combinations(brackets, 2))
 
