@@ -418,6 +418,26 @@ test "each listed echo is also an arc between its lines" (scheme: Scheme, shape:
   expect arcs.sorted() == listed.sorted()
 }
 
+test "each end of an arc shows its line's own number, and no other line's is repeated" (
+  scheme: Scheme,
+  shape: Shape,
+) {
+  lines = with_own_numbers(generated_lines(scheme))
+  sheet = sheet_of(lines, shape)
+  var ends = Set<Int>()
+  for mark in sheet.marks {
+    if mark is :arc(arc) { ends.extend([arc.top.y, arc.bottom.y]) }
+  }
+
+  expect sheet.captions(:arc_end).map(label => (label.at.y, label.text)).sorted()
+    == ends.map(y => (y, lines[sheet.line_at(y)].number)).sorted()
+}
+
+test "an arc between lines 12 and 13 is labeled so" {
+  expect deep_sheet().marks.count(mark => mark is :arc(_)) == 1
+  expect deep_sheet().texts(:arc_end) == ["12", "13"]
+}
+
 test "most of the wording sets the sheet's direction, and a line in another script keeps its own" {
   sheet = sheet_of([Line("1", "שלום עליכם"), Line("2א", "Amen.")])
   expect sheet.direction == :rtl

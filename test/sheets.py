@@ -66,6 +66,10 @@ def check(lines, is_rtl, *options):
             left_out += [(int(a), int(b)) for a, b in re.findall(r"(\d+)\s&\s(\d+)", element.text)]
     pairs = itertools.combinations(range(len(lines)), 2)
     assert sorted(brackets + left_out) == [(a, b) for a, b in pairs if lines[a][1] & lines[b][1]]
+
+    # The ends of the arcs repeat their lines' own numbers.
+    ends = sorted((int(end.get("y")), end.text) for end in of_class(sheet, "arc_end"))
+    assert ends == [(levels[at], str(at)) for at in sorted({at for pair in left_out for at in pair})]
     return brackets
 
 
