@@ -79,6 +79,9 @@ Proved of the analysis, given the tags that were read for each line:
 - The verdict is "No pattern" just when there's no echo or nothing beats a single one. Otherwise it
   names the shape with more points, or a tie, and never on the strength of one bracket. The
   headline's opening words are that verdict.
+- When a mirror is drawn and the verdict isn't "No pattern", the other centers are just the
+  innermost brackets of the mirrors that score as much, but for the drawn one's. Each comes once, in
+  order. Any other sheet has none.
 - Any two lines that share a tag are either bracketed or left out. The drawing's text has every
   left-out echo under its heading, in a row with its tags, its points and its lines' numbers.
 

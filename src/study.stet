@@ -1,5 +1,5 @@
 // Compares the two arrangements of a passage, chooses one to draw, and keeps what it leaves out.
-import ./echoes { Echo, covers, is_echo, joins, share_a_tag }
+import ./echoes { Echo, covers, in_order, is_echo, joins, share_a_tag }
 import ./passage { Line, Passage }
 import ./patterns { Arrangement, Grid, Shape, forms, total }
 
@@ -36,6 +36,22 @@ pub type Study {
       }
     }
   }
+  // No center that scores as well is missed, and none is made up.
+  claim in_order(@centers)
+  claim every echo: Echo {
+    @centers.has(echo)
+      == (@chosen.shape == :mirrored and is_center(@passage.lines, echo, @chosen.points))
+  }
+
+// The echo is the innermost bracket of some mirror of the passage's echoes that scores `points`.
+spec fn is_center(lines: [Line], echo: Echo, points: Int) -> Bool {
+  any mirror: [Echo] {
+    forms(:mirrored, mirror)
+      and (every bracket in mirror { is_echo(lines, bracket) })
+      and total(mirror) == points
+      and mirror.last() == echo
+  }
+}
 
 // No way to arrange the passage's echoes in this shape scores more than `points`.
 spec fn is_unbeaten(lines: [Line], shape: Shape, points: Int) -> Bool {
@@ -152,6 +168,15 @@ pub fn Study.has_pattern(self) -> Bool { @verdict() is :tie | :stronger(_) }
 
 // The centers that score as well as the one that's marked, by their innermost brackets.
 pub fn Study.other_centers(self) -> List<Echo> {
+  claim in_order(result)
+  claim every echo: Echo {
+    result.has(echo)
+      == (@has_pattern()
+        and @chosen.shape == :mirrored
+        and is_center(@passage.lines, echo, @chosen.points)
+        and @chosen.brackets.last() != echo)
+  }
+
   if not @has_pattern() { return [] }
   @centers.filter(echo => @chosen.brackets.last() != echo)
 }
