@@ -253,8 +253,6 @@ pub fn Grid.centers(self, best: Int) -> List<Echo> {
     invariant centers == @echoes[..at].filter(done => @most_with(done) == best)
 
     while first < echo.pair.first {
-      invariant @is_outer_row(first, outer) and 0 <= first <= echo.pair.first
-
       outer = @outer_row(first, outer)
       first += 1
     }
@@ -391,8 +389,6 @@ proof fn a_center_makes_up_the_best(grid: Grid, echo: Echo, best: Int) {
     prove grid.allows(:mirrored, best_mirror)
       and total(best_mirror) == grid.most_with(echo)
       and best_mirror.last() == echo
-    prove grid.is_center(echo, grid.most_with(echo))
-    prove grid.most_with(echo) <= best
     prove every mirror: [Echo] {
       if grid.allows(:mirrored, mirror) and mirror.last() == echo {
         total(mirror) <= grid.most_with(echo)
