@@ -1,15 +1,7 @@
 # Notes
 
 ## Open questions about the spec
-- **How much more does a rare echo weigh?** The spec gives no formula. A tag on k lines is worth
-  120 / (k - 1) points, rounded up, so that a reader can add up the scores by hand. Rounding makes
-  some neighbors equal from 13 lines on.
-- **What is a parallel arrangement?** It's taken to be two halves in the same order, A B C A′ B′ C′.
-  Couplets (A A′ B B′) and three or more panels aren't searched for.
-- **Can a passage have several mirrors side by side?** Here it has one, with one center. The echoes
-  of a second mirror are listed as left out.
-- **Which pattern is "chosen"?** The one with more points. On a tie the mirror is drawn, and the
-  sheet says that it's a tie.
+None.
 
 ## Rules that must always hold
 1. My passage's wording and line order never change.
@@ -36,6 +28,9 @@
   Unicode's free-standing forms aren't: U+1FBE is the letter ι, and U+037A matches only itself.
 - Arabic and CJK commas separate tags too, and a line may have several `tags:` rows.
 - Tags on only one line are listed, which shows up misspellings.
+- A parallel is two halves in the same order. Couplets (A A′ B B′) and three or more panels aren't
+  searched for.
+- A passage has one mirror. The echoes of a second one are listed as left out.
 - Of equally good arrangements, the one that turns nearest the middle of the passage is drawn. Then
   the earlier turn is preferred, earlier lines, and a mirror's wider brackets. Such ties are only
   announced if a center is marked and they'd give it another innermost bracket.

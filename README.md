@@ -52,7 +52,7 @@ other lines with that tag and rounded up: 120 for a tag on two lines, 60 on thre
 pattern scores the sum of its brackets, and a line is in at most one bracket.
 
 If the best mirrors don't all have the same innermost bracket, a sheet that marks a center says how
-many score equally, and lists the others. A "No pattern" sheet marks no center.
+many score equally, and lists the others. A "No pattern" sheet marks no center or second half.
 
 The time grows with the cube of the number of lines. 1,000 lines take about a second, and 3,000
 about 25 seconds.
@@ -87,7 +87,8 @@ Proved of the analysis, given the tags that were read for each line:
 
 Proved about saving:
 - A sheet is saved over a file only after the program has looked in it, and found that it's empty or
-  begins with `<svg`. That doesn't cover the shell's own `>`, or a file that changes after that look.
+  begins with `<svg`. That doesn't cover a file that changes after that look, or one that the shell
+  has pointed a standard stream at, as with `>`.
 
 Only tested:
 - That a well-formed file is accepted, that the title is read, that each tag goes to the line above
@@ -97,6 +98,8 @@ Only tested:
 - That the sheet shows the headline, scores, brackets, labels, letters, center and arcs that the
   analysis found, that its other lists are right, and that no list has an extra entry. Most of these
   are compared with a slow model of NOTES.md, in src/model.tests.
+- That the sheet counts and lists the other centers, and that "No pattern" marks no center.
+- That mirrored brackets don't touch on the page, and that an arc's ends show their lines' numbers.
 - Where the lists' text goes, the indents, that nothing runs off the sheet, and that it's flipped.
 - The direction of each piece of text, which sets the order in which a viewer shows its words.
 - Writing the drawing as SVG, and printing it. test/sheets.py checks the wording, the brackets and
