@@ -152,6 +152,9 @@ fn Page.add_list(edit self, listing: Listing) {
 }
 
 fn Page.add_other_centers(edit self, study: Study) {
+  claim passage_rows(@marks) == passage_rows(old @marks)
+  claim all_text(old @marks).is_prefix_of(all_text(@marks))
+
   if study.other_centers().is_empty() { return }
   @add_paragraph(:heading, "Other centers, by innermost bracket", ink)
   @add_paragraph(:listed_lines, lists.other_centers(study), ink)

@@ -52,7 +52,7 @@ def check(lines, is_rtl, *options):
 
     if of_class(sheet, "center"):
         assert all(a < c < d < b for (a, b), (c, d) in itertools.combinations(brackets, 2))
-        # An inner bracket also stands clear of the outer one's spine, which is up to 3 pixels thick.
+        # An inner bracket also stands clear of the outer one's spine, up to 3 pixels thick.
         assert all(outer + 3 < inner for outer, inner in zip(spines, spines[1:]))
     else:
         assert all(a < c < b < d for (a, b), (c, d) in itertools.combinations(brackets, 2))
@@ -69,7 +69,8 @@ def check(lines, is_rtl, *options):
 
     # The ends of the arcs repeat their lines' own numbers.
     ends = sorted((int(end.get("y")), end.text) for end in of_class(sheet, "arc_end"))
-    assert ends == [(levels[at], str(at)) for at in sorted({at for pair in left_out for at in pair})]
+    touched = sorted({at for pair in left_out for at in pair})
+    assert ends == [(levels[at], str(at)) for at in touched]
     return brackets
 
 
