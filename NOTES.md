@@ -13,6 +13,10 @@ None.
 7. Saving never replaces anything of mine but an empty file or an SVG picture.
 8. A line never gets the tags of a numbered line that I commented out.
 9. When a center is marked, every center that scores as well is named, and no other.
+10. An order is counted just when my passage, written in that order, would score as well. The real
+    order is always counted.
+11. The same echoes and options always give the same counts.
+12. The test against chance never changes my lines, brackets, center or lists.
 
 ## Other rules that a user would notice
 - Lines stay in the file's order, whatever their numbers are.
@@ -49,3 +53,10 @@ None.
 - `-o` refuses a file that it can't read, and a picture that has anything before its `<svg`.
 - `-o /dev/stdout` and `-o /dev/stderr` print, whatever the shell has pointed that stream at. So do
   /dev/fd/1 and /dev/fd/2. Under any other name, a stream that leads to a file counts as that file.
+- Sampled orders are drawn independently, so one can come up twice, and so can the real one. The
+  draws depend only on how many lines are reordered, and a larger sample begins with a smaller one.
+- `--orders` is written without commas, as in `--orders 1000000`.
+- The chart has a row for each bar, with the highest score first, and no row for a score that no
+  order got. Grouped scores fall in equal ranges, counted from the drawn pattern's points, and a bar
+  is labeled with the lowest and highest score that's in it.
+- `--counts -o /dev/stdout` prints the sheet, and then the figures.
