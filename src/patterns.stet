@@ -24,16 +24,19 @@ pub spec fn forms(shape: Shape, brackets: [Echo]) -> Bool {
   }
 }
 
-// The echoes of a passage, with their points in a table by first and second line. The table has 0
-// for two lines that don't echo.
-pub type Grid { pub readonly echoes: List<Echo>, points: List<List<Int>> }
+// The points of a passage's echoes, in a table by first and second line. It has 0 for two lines
+// that don't echo. That's all it takes to find the best score, though not the brackets.
+pub type Weights { pub readonly points: List<List<Int>> }
   claim every row in @points { row.size == @points.size }
+
+// The echoes of a passage, with their table of points.
+pub type Grid { pub readonly echoes: List<Echo>, pub readonly weights: Weights }
   claim every echo in @echoes {
-    echo.pair.first < echo.pair.second < @points.size
-      and @points[echo.pair.first][echo.pair.second] == echo.points
+    echo.pair.first < echo.pair.second < @weights.points.size
+      and @weights.points[echo.pair.first][echo.pair.second] == echo.points
   }
-  claim every first in 0..@points.size {
-    every second in 0..@points.size { @points[first][second] == 0 or joins(@echoes, first, second) }
+  claim every first, row in @weights.points {
+    every second, points in row { points == 0 or joins(@echoes, first, second) }
   }
   claim in_order(@echoes)
 
@@ -45,7 +48,7 @@ pub fn Grid.new(line_count: Size, echoes: [Echo]) -> Grid {
   var points = List.filled(line_count, List.filled(line_count, 0))
   for echo in echoes { points[echo.pair.first][echo.pair.second] = echo.points }
 
-  Grid { echoes, points }
+  Grid { echoes, weights: Weights { points } }
 }
 
 pub spec fn total(brackets: [Echo]) -> Int { brackets.sum(bracket => bracket.points) }
@@ -85,12 +88,12 @@ pub fn Grid.best(self, shape: Shape) -> Arrangement {
   claim result.points == total(result.brackets)
   claim @is_unbeaten(shape, result.points)
 
-  halves = @best_split(shape)
-  prove @is_unbeaten(shape, @most(halves, 0, 0)) by {
+  halves = @weights.best_split(shape)
+  prove @is_unbeaten(shape, @weights.most(halves, 0, 0)) by {
     prove every rival: [Echo] {
-      if @allows(shape, rival) { total(rival) <= @most(halves, 0, 0) }
+      if @allows(shape, rival) { total(rival) <= @weights.most(halves, 0, 0) }
     } by {
-      some_split_bounds(self, shape, rival, @most(halves, 0, 0))
+      some_split_bounds(self, shape, rival, @weights.most(halves, 0, 0))
     }
   }
 
@@ -106,7 +109,7 @@ pub fn Grid.best_single(self, shape: Shape) -> Arrangement {
 
   most = @echoes.map(echo => echo.points).max() else 0
   heaviest = @echoes.filter(echo => echo.points == most)
-  bracket = heaviest.min_by(echo => tie_order(shape, echo.pair, @points.size))
+  bracket = heaviest.min_by(echo => tie_order(shape, echo.pair, @weights.points.size))
     else return Arrangement { shape, brackets: [], points: 0 }
   Arrangement { shape, brackets: [bracket], points: bracket.points }
 }
@@ -123,7 +126,7 @@ fn tie_order(shape: Shape, pair: Pair, line_count: Size) -> (Int, Int, Int, Int)
 }
 
 // Of the splits that score the most, returns the one nearest the middle of the passage.
-fn Grid.best_split(self, shape: Shape) -> Halves {
+fn Weights.best_split(self, shape: Shape) -> Halves {
   claim result.shape == shape and @is_split_by(result)
   claim @bounds_splits(shape, @points.size, @most(result, 0, 0))
 
@@ -148,7 +151,7 @@ fn Halves.imbalance(self) -> Int { (@rows - @columns).abs() }
 
 // Returns the most points that can be had from each row and column onward. An extra row and column
 // of zeros stand for a half that's used up.
-fn Grid.scores(self, halves: Halves) -> List<List<Int>> {
+fn Weights.scores(self, halves: Halves) -> List<List<Int>> {
   proved require @is_split_by(halves)
   claim result.size == halves.rows + 1
   claim every row in 0..=halves.rows { @is_score_row(halves, row, result[row]) }
@@ -160,7 +163,7 @@ fn Grid.scores(self, halves: Halves) -> List<List<Int>> {
   scores
 }
 
-fn Grid.score_row(self, halves: Halves, row: Size, below: [Int]) -> List<Int> {
+fn Weights.score_row(self, halves: Halves, row: Size, below: [Int]) -> List<Int> {
   proved require @is_split_by(halves) and row < halves.rows
   proved require @is_score_row(halves, row + 1, below)
   claim @is_score_row(halves, row, result)
@@ -177,22 +180,23 @@ fn Grid.score_row(self, halves: Halves, row: Size, below: [Int]) -> List<Int> {
 // Reads the brackets off the scores. Where there's a choice, it takes the earliest row and then the
 // earliest column, which gives a mirror its widest brackets.
 fn Grid.trace(self, halves: Halves) -> Arrangement {
-  proved require @is_split_by(halves)
-  claim result.points == @most(halves, 0, 0) and result.points == total(result.brackets)
+  proved require @weights.is_split_by(halves)
+  claim result.points == @weights.most(halves, 0, 0) and result.points == total(result.brackets)
   claim result.shape == halves.shape and forms(halves.shape, result.brackets)
   claim every bracket in result.brackets { @echoes.has(bracket) }
 
-  scores = @scores(halves)
+  scores = @weights.scores(halves)
   var brackets = List<Echo>(), free_column = 0
   for row in 0..halves.rows {
     // No choice so far has lost points, and every bracket lies before the rows and columns left.
-    invariant total(brackets) + @most(halves, row, free_column) == @most(halves, 0, 0)
+    invariant total(brackets) + @weights.most(halves, row, free_column)
+      == @weights.most(halves, 0, 0)
     invariant every bracket in brackets {
       bracket.pair.first < row and 0 <= halves.column_of(bracket.pair.second) < free_column
     }
 
     target = scores[row][free_column]
-    column = @column_for(halves, row, free_column, target, scores[row + 1]) else continue
+    column = @weights.column_for(halves, row, free_column, target, scores[row + 1]) else continue
     brackets.push(@echo_at(Pair { first: row, second: halves.line_at(column) }))
     free_column = column + 1
   }
@@ -201,7 +205,7 @@ fn Grid.trace(self, halves: Halves) -> Arrangement {
 }
 
 // Returns the first column from `start` on that `row` can be paired with and still reach `target`.
-fn Grid.column_for(
+fn Weights.column_for(
   self,
   halves: Halves,
   row: Size,
@@ -246,14 +250,14 @@ pub fn Grid.centers(self, best: Int) -> List<Echo> {
   claim in_order(result)
   claim every echo: Echo { result.has(echo) == @is_center(echo, best) }
 
-  var centers = List<Echo>(), first = 0, outer = List.filled(@points.size, 0)
+  var centers = List<Echo>(), first = 0, outer = List.filled(@weights.points.size, 0)
   for at, echo in @echoes {
-    invariant @is_outer_row(first, outer)
+    invariant @weights.is_outer_row(first, outer)
     invariant first == if at == 0 { 0 } else { @echoes[at - 1].pair.first }
     invariant centers == @echoes[..at].filter(done => @most_with(done) == best)
 
     while first < echo.pair.first {
-      outer = @outer_row(first, outer)
+      outer = @weights.outer_row(first, outer)
       first += 1
     }
 
@@ -269,7 +273,7 @@ pub fn Grid.centers(self, best: Int) -> List<Echo> {
 
 // `above` has, for each later line, the most points that a mirror can have around that line and
 // `first`. Returns the same for the line after `first`.
-fn Grid.outer_row(self, first: Size, above: [Int]) -> List<Int> {
+fn Weights.outer_row(self, first: Size, above: [Int]) -> List<Int> {
   proved require first < @points.size and @is_outer_row(first, above)
   claim @is_outer_row(first + 1, result)
 
@@ -284,11 +288,11 @@ fn Grid.outer_row(self, first: Size, above: [Int]) -> List<Int> {
 
 // The rest of this file is the proof that the searches miss nothing.
 
-spec fn Grid.is_split_by(self, halves: Halves) -> Bool {
+spec fn Weights.is_split_by(self, halves: Halves) -> Bool {
   halves.rows + halves.columns == @points.size
 }
 
-spec fn Grid.cell(self, halves: Halves, row: Int, column: Int) -> Int {
+spec fn Weights.cell(self, halves: Halves, row: Int, column: Int) -> Int {
   line = match halves.shape {
     :mirrored => halves.rows + halves.columns - 1 - column
     :parallel => halves.rows + column
@@ -298,7 +302,7 @@ spec fn Grid.cell(self, halves: Halves, row: Int, column: Int) -> Int {
 }
 
 // What the table of scores holds.
-spec fn Grid.most(self, halves: Halves, row: Int, column: Int) -> Int {
+spec fn Weights.most(self, halves: Halves, row: Int, column: Int) -> Int {
   claim result >= 0
   decreases halves.rows - row + halves.columns - column
 
@@ -307,13 +311,13 @@ spec fn Grid.most(self, halves: Halves, row: Int, column: Int) -> Int {
   max(paired, max(@most(halves, row + 1, column), @most(halves, row, column + 1)))
 }
 
-spec fn Grid.is_score_row(self, halves: Halves, row: Int, scores: [Int]) -> Bool {
+spec fn Weights.is_score_row(self, halves: Halves, row: Int, scores: [Int]) -> Bool {
   scores.size == halves.columns + 1
     and every column in 0..=halves.columns { scores[column] == @most(halves, row, column) }
 }
 
 // No split with fewer than `limit` rows scores more than `points`.
-spec fn Grid.bounds_splits(self, shape: Shape, limit: Int, points: Int) -> Bool {
+spec fn Weights.bounds_splits(self, shape: Shape, limit: Int, points: Int) -> Bool {
   every rows in 1..min(limit, @points.size) {
     @most(Halves { shape, rows, columns: @points.size - rows }, 0, 0) <= points
   }
@@ -322,25 +326,25 @@ spec fn Grid.bounds_splits(self, shape: Shape, limit: Int, points: Int) -> Bool 
 // Any arrangement fits the split that comes just after the first line of its last bracket.
 proof fn some_split_bounds(grid: Grid, shape: Shape, rival: [Echo], points: Int) {
   require grid.allows(shape, rival)
-  require points >= 0 and grid.bounds_splits(shape, grid.points.size, points)
+  require points >= 0 and grid.weights.bounds_splits(shape, grid.weights.points.size, points)
   claim total(rival) <= points
 
   if rival.last() is some(last) {
     rows = last.pair.first + 1
-    halves = Halves { shape, rows, columns: grid.points.size - rows }
+    halves = Halves { shape, rows, columns: grid.weights.points.size - rows }
     scores_bound(grid, halves, rival, 0, 0)
   }
 }
 
 // The score at a row and column is at least that of any brackets from there onward.
 proof fn scores_bound(grid: Grid, halves: Halves, rival: [Echo], row: Int, column: Int) {
-  require grid.is_split_by(halves) and grid.allows(halves.shape, rival)
+  require grid.weights.is_split_by(halves) and grid.allows(halves.shape, rival)
   require every bracket in rival {
     row <= bracket.pair.first < halves.rows
       and column <= halves.column_of(bracket.pair.second) < halves.columns
   }
 
-  claim total(rival) <= grid.most(halves, row, column)
+  claim total(rival) <= grid.weights.most(halves, row, column)
   decreases halves.rows - row + halves.columns - column
 
   if rival.first() is some(head) {
@@ -355,7 +359,7 @@ proof fn scores_bound(grid: Grid, halves: Halves, rival: [Echo], row: Int, colum
 }
 
 // The most points that a mirror can have from lines before `first` and after `second`.
-spec fn Grid.around(self, first: Int, second: Int) -> Int {
+spec fn Weights.around(self, first: Int, second: Int) -> Int {
   claim result >= 0
   decreases first + @points.size - second
 
@@ -364,14 +368,14 @@ spec fn Grid.around(self, first: Int, second: Int) -> Int {
   max(paired, max(@around(first - 1, second), @around(first, second + 1)))
 }
 
-spec fn Grid.is_outer_row(self, first: Int, scores: [Int]) -> Bool {
+spec fn Weights.is_outer_row(self, first: Int, scores: [Int]) -> Bool {
   scores.size == @points.size
     and every second in 0..@points.size { scores[second] == @around(first, second) }
 }
 
 // The most that a mirror can score with this as its innermost bracket.
 spec fn Grid.most_with(self, echo: Echo) -> Int {
-  echo.points + @around(echo.pair.first, echo.pair.second)
+  echo.points + @weights.around(echo.pair.first, echo.pair.second)
 }
 
 spec fn Grid.surrounds(self, mirror: [Echo], first: Int, second: Int) -> Bool {
@@ -400,9 +404,9 @@ proof fn a_center_makes_up_the_best(grid: Grid, echo: Echo, best: Int) {
 }
 
 proof fn around_bounds(grid: Grid, mirror: [Echo], first: Int, second: Int) {
-  require 0 <= first < second < grid.points.size and grid.surrounds(mirror, first, second)
-  claim total(mirror) <= grid.around(first, second)
-  decreases first + grid.points.size - second
+  require 0 <= first < second < grid.weights.points.size and grid.surrounds(mirror, first, second)
+  claim total(mirror) <= grid.weights.around(first, second)
+  decreases first + grid.weights.points.size - second
 
   if mirror.last() is some(inner) {
     if inner.pair.first < first - 1 {
@@ -418,15 +422,18 @@ proof fn around_bounds(grid: Grid, mirror: [Echo], first: Int, second: Int) {
 // Brackets that score what `around` says.
 spec fn Grid.mirror_around(self, first: Int, second: Int) -> [Echo] {
   claim if first < second { @surrounds(result, first, second) }
-  claim total(result) == @around(first, second) and result.size <= max(first, 0)
-  decreases first + @points.size - second
+  claim total(result) == @weights.around(first, second) and result.size <= max(first, 0)
+  decreases first + @weights.points.size - second
 
-  if not (0 < first <= @points.size and 0 <= second < @points.size - 1) { return [] }
-  if @around(first, second) == @around(first - 1, second) {
+  if not (0 < first <= @weights.points.size and 0 <= second < @weights.points.size - 1) {
+    return []
+  }
+
+  if @weights.around(first, second) == @weights.around(first - 1, second) {
     return @mirror_around(first - 1, second)
   }
 
-  if @around(first, second) == @around(first, second + 1) {
+  if @weights.around(first, second) == @weights.around(first, second + 1) {
     return @mirror_around(first, second + 1)
   }
 
