@@ -20,7 +20,7 @@ pub fn outcome(lines: [Line], wanted: Shape?) -> Outcome {
   links = links_of(lines)
   mirrored = score(best(:mirrored, arrangements(:mirrored, [], links), lines.size))
   parallel = score(best(:parallel, arrangements(:parallel, [], links), lines.size))
-  has_pattern = links.all(link => link.points < max(mirrored, parallel))
+  has_pattern = not links.is_empty() and links.all(link => link.points < max(mirrored, parallel))
   stronger: Shape = if mirrored >= parallel { :mirrored } else { :parallel }
   shape = wanted else stronger
   other_shape: Shape = if shape is :mirrored { :parallel } else { :mirrored }
@@ -49,6 +49,39 @@ pub fn outcome(lines: [Line], wanted: Shape?) -> Outcome {
   )
 
   Outcome { headline, shape, drawn, other, left_out, has_pattern, other_centers }
+}
+
+// The best mirror and the best parallel of the passage, written out in some order.
+pub data Rewriting { mirrored: Int, parallel: Int }
+
+// The positions of the lines that are in some echo.
+pub fn echoing(lines: [Line]) -> List<Int> {
+  links = links_of(lines)
+  List
+    .filled_by(lines.size, at => at)
+    .filter(at => links.any(link => link.first == at or link.second == at))
+}
+
+// `order` says which of the echoing lines goes in each of their places. The others stay put.
+pub fn rewrite(lines: [Line], order: [Int]) -> Rewriting {
+  places = echoing(lines)
+  var rewritten = copy lines
+  for at, place in places { rewritten[place] = lines[places[order[at]]] }
+
+  links = links_of(rewritten)
+  Rewriting {
+    mirrored: arrangements(:mirrored, [], links).map(found => score(found)).max() else 0,
+    parallel: arrangements(:parallel, [], links).map(found => score(found)).max() else 0,
+  }
+}
+
+pub fn every_order(line_count: Size) -> List<List<Int>> {
+  if line_count == 0 { return [[]] }
+  every_order(line_count - 1).flat_map(shorter => List.filled_by(line_count, at => {
+    var longer = copy shorter
+    longer.insert(at, line_count - 1)
+    longer
+  }))
 }
 
 pub fn score(links: [Link]) -> Int { links.sum(link => link.points) }

@@ -100,6 +100,22 @@ pub fn Grid.best(self, shape: Shape) -> Arrangement {
   @trace(halves)
 }
 
+// What `Grid.best` scores.
+pub fn Weights.best_points(self, shape: Shape) -> Int { @scores(@best_split(shape))[0][0] }
+
+// The table for the same lines in another order, which lists their present positions.
+pub fn Weights.reordered(self, order: [Int]) -> Weights {
+  var points = List.filled(order.size, List.filled(order.size, 0))
+  for first, a in order {
+    for second in first + 1..order.size {
+      b = order[second]
+      points[first][second] = @points[min(a, b)][max(a, b)]
+    }
+  }
+
+  Weights { points }
+}
+
 // Returns the heaviest echo as an arrangement by itself. A tie is settled as it is in `best`.
 pub fn Grid.best_single(self, shape: Shape) -> Arrangement {
   claim result.shape == shape and result.brackets.size == min(@echoes.size, 1)

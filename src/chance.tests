@@ -1,0 +1,98 @@
+import ./model { Rewriting }
+import ./passage { Passage }
+import ./patterns { Shape }
+import ./samples { Scheme, generated_lines, lines_of, study_of, with_long_tags, with_own_numbers }
+
+fn trial_of(lines: [Line], limit: Limit, wanted: Shape? = none) -> Trial {
+  Trial.new(Study.new(Passage { title: none, lines }, wanted), limit)
+}
+
+fn tally_of(scheme: Str, limit: Limit = 10_000, wanted: Shape? = none) -> Tally {
+  :tested(tally) = trial_of(lines_of(scheme), limit, wanted) else panic("there's a pattern")
+  tally
+}
+
+expect Trial.new(study_of(each("a", "a b", "a b a", "a a b b")), 20) is :no_pattern
+
+test "lines with the same tags are different lines, and those with no echo aren't reordered" {
+  tally = tally_of("x a b . b a")
+  expect (tally.as_well(), tally.tried(), tally.is_sample) == (16, 24, false)
+}
+
+test "an order has to match only the drawn pattern, even if that's the weaker" {
+  expect tally_of("a b b a", wanted: :parallel).as_well() == 24
+}
+
+fn expect_as_modeled(lines: [Line], limit: Limit, wanted: Shape?) {
+  outcome = model.outcome(lines, wanted)
+  trial = trial_of(lines, limit, wanted)
+  expect (trial is :tested(_)) == outcome.has_pattern
+  :tested(tally) = trial else return
+
+  // The model can't guess the draws, which have their own tests.
+  line_count = model.echoing(lines).size
+  is_sample = line_count > 6 or model.every_order(line_count).size > limit
+  tried = if is_sample {
+    List.filled_by(limit, index => Orders.new(line_count, limit).get(index))
+  } else {
+    model.every_order(line_count)
+  }
+
+  found: List<Rewriting> = tried.map(order => model.rewrite(lines, order))
+  highers = found.map(order => max(order.mirrored, order.parallel))
+  expect (tally.is_sample, tally.tried()) == (is_sample, tried.size)
+  expect tally.as_well() == highers.count(points => points >= model.score(outcome.drawn))
+  expect tally.as_well() >= 1
+
+  seen = Set.of(found.flat_map(order => [order.mirrored, order.parallel]))
+  expect tally.rows() == seen.keys().sorted().reversed().map(points => Row {
+    points,
+    mirrored: found.count(order => order.mirrored == points),
+    parallel: found.count(order => order.parallel == points),
+    higher: highers.count(higher => higher == points),
+  })
+}
+
+type ShortScheme = List<samples.Tagging> where 1 <= it.size <= 6
+
+test "every order scores as the passage would, written that way" (
+  scheme: ShortScheme,
+  wanted: Shape?,
+) {
+  expect_as_modeled(generated_lines(scheme), 720, wanted)
+}
+
+test "a sampled order scores as the passage would, written that way" (
+  scheme: Scheme,
+  wanted: Shape?,
+) {
+  expect_as_modeled(generated_lines(scheme), 20, wanted)
+}
+
+type Gaps = List<u8> where it.size <= 20
+
+test "wording, numbers, tags' names and lines with no echo change no count" (
+  scheme: Scheme,
+  gaps: Gaps,
+) {
+  lines = generated_lines(scheme)
+  var changed = with_long_tags(lines).map(line => {
+    var reworded = Line(line.number, "שלום")
+    for tag in line.tags.reversed() { reworded.add_tag(tag) }
+    reworded
+  })
+
+  for index, gap in gaps {
+    var extra = Line("0", "no echo")
+    if gap % 2 == 0 { extra.add_tag("lone {index}") }
+    changed.insert(Int(gap) % (changed.size + 1), extra)
+  }
+
+  expect trial_of(with_own_numbers(changed), 30) == trial_of(lines, 30)
+}
+
+test "asking for a pattern doesn't change which orders are tried" (scheme: Scheme, shape: Shape) {
+  :tested(usual) = trial_of(generated_lines(scheme), 30) else return
+  expect trial_of(generated_lines(scheme), 30, shape) is :tested(asked)
+    and asked.scores == usual.scores
+}
