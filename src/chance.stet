@@ -59,3 +59,35 @@ pub fn Tally.rows(self) -> List<Row> {
 
   rows.values().sorted_by(row => -row.points)
 }
+
+pub table Finding | sentence: Str {
+  rare            | "Chance rarely matches it."
+  undecidable     | "These tags cannot tell it from chance."
+  plausible       | "It could be chance."
+}
+
+pub fn Tally.finding(self) -> Finding {
+  if @is_rare(@as_well()) { return :rare }
+
+  // If even the best order isn't rare, then no way of writing these lines could have passed.
+  if not @is_sample and not @is_rare(@at_highest()) { :undecidable } else { :plausible }
+}
+
+fn Tally.is_rare(self, count: Int) -> Bool { 20 * count <= @tried() }
+
+// How many of the orders reach the very highest score.
+fn Tally.at_highest(self) -> Int {
+  highest = @scores.map(order => order.higher()).max()
+  @scores.count(order => order.higher() == highest)
+}
+
+// It's rounded up, so that a pattern never looks rarer than it is.
+fn Tally.tenths_of_percent(self) -> Int { (1000 * @as_well()).ceil_div(@tried()) }
+
+pub fn Trial.sentence(self) -> Text {
+  :tested(tally) = self else return "There is no pattern to test."
+  opening = if tally.is_sample { "Sampled orders" } else { "Orders" }
+  count = "{tally.as_well().with_commas()} of {tally.tried().with_commas()}"
+  tenths = tally.tenths_of_percent()
+  "{opening} that score as well: {count} ({tenths / 10}.{tenths % 10}%)."
+}

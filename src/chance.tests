@@ -96,3 +96,31 @@ test "asking for a pattern doesn't change which orders are tried" (scheme: Schem
   expect trial_of(generated_lines(scheme), 30, shape) is :tested(asked)
     and asked.scores == usual.scores
 }
+
+// A tally of `tried` orders. Of those that score as well, `at_highest` score more than the rest.
+fn made_up(at_highest: Int, as_well: Int, tried: Int, is_sample: Bool = false) -> Tally {
+  scores = List.filled_by(tried, at => Scores {
+    mirrored: if at < as_well { 240 } else { 120 },
+    parallel: if at < at_highest { 360 } else { 120 },
+  })
+
+  Tally { drawn_points: 240, is_sample, scores }
+}
+
+expect made_up(0, 1, 20, each(false, true)).finding() == :rare
+expect made_up(0, 500, 10_000, true).finding() == :rare
+expect made_up(0, 501, 10_000, true).finding() == :plausible
+expect made_up(36, 96, 720).finding() == :plausible
+expect made_up(37, 96, 720).finding() == :undecidable
+expect made_up(37, 96, 720, true).finding() == :plausible
+expect made_up(0, 37, 720).finding() == :undecidable
+
+fn sentence_of(as_well: Int, tried: Int, is_sample: Bool = false) -> Text {
+  Trial.tested(made_up(0, as_well, tried, is_sample)).sentence()
+}
+
+expect sentence_of(768, 40_320) == "Orders that score as well: 768 of 40,320 (2.0%)."
+expect sentence_of(24, 24) == "Orders that score as well: 24 of 24 (100.0%)."
+expect sentence_of(1, 20, true) == "Sampled orders that score as well: 1 of 20 (5.0%)."
+expect sentence_of(1, 10_000, true) == "Sampled orders that score as well: 1 of 10,000 (0.1%)."
+expect sentence_of(501, 10_000, true) == "Sampled orders that score as well: 501 of 10,000 (5.1%)."

@@ -1,8 +1,10 @@
 // The command: reads a tagged passage, and prints or saves its study sheet.
 import cli
 import io
+import ./chance { Trial }
 import ./directions { Direction }
 import ./drawing { Drawing }
+import ./orders
 import ./passage
 import ./patterns { Shape }
 import ./reading { go_down, passage_rows, spell }
@@ -26,10 +28,21 @@ data Options {
   out: cli.File?,         // save the sheet here (default: print it)
   pattern: Shape?,        // draw this pattern, even if the other is stronger
   direction: Direction?,  // lay the sheet out this way (default: as the wording reads)
+  chance: Bool,           // test the pattern against other orders of the lines
+  orders: orders.Limit?,  // try at most N orders (default: 10000); implies --chance
 }
 
 Options is cli.Cli {
-  file as "FILE", out as "-o --out FILE", pattern as "--pattern", direction as "--direction"
+  file as "FILE",
+  out as "-o --out FILE",
+  pattern as "--pattern",
+  direction as "--direction",
+  orders as "--orders N"
+}
+
+// How many orders to try, if the test against chance was asked for.
+fn Options.order_limit(self) -> orders.Limit? {
+  if @chance { @orders else orders.default_limit } else { @orders }
 }
 
 fn sheet_for(input: [u8], options: Options) -> Drawing {
@@ -37,7 +50,8 @@ fn sheet_for(input: [u8], options: Options) -> Drawing {
   claim if succeeds { spell(passage_rows(result.marks), passage.lines_in(input)) }
   claim if succeeds { go_down(passage_rows(result.marks)) }
 
-  sheet.draw(Study.new(passage.parse(input), options.pattern), options.direction)
+  study = Study.new(passage.parse(input), options.pattern)
+  sheet.draw(study, options.direction, options.order_limit().map(limit => Trial.new(study, limit)))
 }
 
 // A sheet that's sent to one of these is printed, even if the shell has pointed it at a file.

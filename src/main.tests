@@ -200,3 +200,46 @@ test "the options override the pattern and the direction" with scenarios {
     expect run_command("in --pattern spiral").exit_code == 2
   })
 }
+
+const isaiah_6 = """
+  title: Isaiah 6:9-10
+  9 And he said, Go, and tell this people.
+    tags: sending
+  10a Make the heart of this people fat,
+    tags: heart
+  10b and make their ears heavy,
+    tags: ears
+  10c and shut their eyes;
+    tags: eyes
+  10d lest they see with their eyes,
+    tags: eyes
+  10e and hear with their ears,
+    tags: ears
+  10f and understand with their heart,
+    tags: heart
+  10g and convert, and be healed.
+  """
+
+test "the pattern is tested against chance only on request" with scenarios {
+  with_tool(() => {
+    tested = run_command("--chance", input: isaiah_6).stdout
+    expect tested.contains(">Orders that score as well: 96 of 720 (13.4%).</text>")
+    expect run_command("--orders 720", input: isaiah_6).stdout == tested
+    expect run_command("--chance --orders 719", input: isaiah_6).stdout.contains(">Sampled orders")
+    plain = run_command("", input: isaiah_6).stdout.lower_ascii()
+    expect not plain.contains("chance") and not plain.contains("orders")
+  })
+}
+
+test "the number of orders is a whole number from 20 to 1,000,000" with scenarios {
+  with_tool(() => {
+    for value in [
+      "19", "1000001", "0", "-20", "20.5", "1e3", "0x20", "many", "99999999999999999999",
+    ] {
+      refusal = run_command("--chance --orders {value}", input: isaiah_6)
+      expect refusal.exit_code == 2 and refusal.stdout == "" and refusal.stderr.contains("orders")
+    }
+
+    for value in ["20", "1000000"] { expect run_command("in --orders {value}").exit_code == 0 }
+  })
+}

@@ -1,4 +1,5 @@
 // Lays out the study sheet from top to bottom: the verdict, the figure, and the lists of echoes.
+import ./chance { Trial }
 import ./directions { Direction }
 import ./drawing { Caption, Drawing, Mark, Panel, Point, Stroke, Style, gray, hairline, ink }
 import ./echoes { full_points }
@@ -20,7 +21,7 @@ const tags_width = 200
 // The part of the sheet that's been filled so far, which ends at `y`.
 type Page { direction: Direction, content_width: Int, y: Int = margin, marks: List<Mark> = [] }
 
-pub fn draw(study: Study, wanted: Direction? = none) -> Drawing {
+pub fn draw(study: Study, wanted: Direction? = none, trial: Trial? = none) -> Drawing {
   claim spell(passage_rows(result.marks), written(study.passage.lines))
   claim go_down(passage_rows(result.marks))
 
@@ -32,7 +33,7 @@ pub fn draw(study: Study, wanted: Direction? = none) -> Drawing {
   plan = figure.Plan.new(study, margin)
   var page = Page { direction, content_width: max(plan.end - margin, min_content_width) }
   page.add_paragraph(:title, title, ink)
-  page.add_comparison(study)
+  page.add_comparison(study, trial)
   page.add_rule()
   page.y = plan.draw(study, direction, page.y, edit page.marks)
   page.add_rule()
@@ -46,7 +47,7 @@ pub fn draw(study: Study, wanted: Direction? = none) -> Drawing {
   }
 }
 
-fn headline(study: Study) -> Text {
+pub fn headline(study: Study, trial: Trial? = none) -> Text {
   // A reader who quotes the opening words quotes the verdict.
   spec verdict = study.verdict()
   claim result.starts_with("No pattern") == (verdict is :no_echoes | :single_echo)
@@ -55,7 +56,7 @@ fn headline(study: Study) -> Text {
   claim result.starts_with("The parallel pattern is stronger") == (verdict is :stronger(:parallel))
 
   drawn = study.chosen.shape
-  match study.verdict() {
+  opening: Text = match study.verdict() {
     :no_echoes => "No pattern: no two lines share a tag."
     :single_echo => "No pattern: no arrangement scores more than a single echo."
     :tie => "The two patterns tie. The {drawn.name} one is drawn."
@@ -63,14 +64,21 @@ fn headline(study: Study) -> Text {
     :stronger(shape) =>
       "The {shape.name} pattern is stronger. The {drawn.name} one is drawn by request."
   }
+
+  if trial is some(:tested(tally)) { "{opening} {tally.finding().sentence}" } else { opening }
+}
+
+fn Page.add_comparison(edit self, study: Study, trial: Trial?) {
+  claim passage_rows(@marks) == passage_rows(old @marks)
+
+  @add_paragraph(:heading, headline(study, trial), ink)
+  if study.echo_count() > 0 { @add_scores(study) }
+  if trial is some(asked) { @add_paragraph(:note, asked.sentence(), ink) }
 }
 
 // Each bar is measured against all the echoes, so that a narrow or a thin win looks like one.
-fn Page.add_comparison(edit self, study: Study) {
+fn Page.add_scores(edit self, study: Study) {
   claim passage_rows(@marks) == passage_rows(old @marks)
-
-  @add_paragraph(:heading, headline(study), ink)
-  if study.echo_count() == 0 { return }
 
   @y += 4
   @add_bar(study, study.chosen, ink)

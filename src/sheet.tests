@@ -1,4 +1,5 @@
 import ./model { Link }
+import ./orders
 import ./passage { Line, Passage }
 import ./patterns { Shape }
 import ./samples { Scheme, generated_lines, lines_of, with_long_tags, with_own_numbers }
@@ -618,4 +619,54 @@ test "the title and the tags on only one line are shown" {
   sheet = draw(Study.new(Passage { title: "Amos 5", lines: lines_of("ax b y a") }, none))
   expect sheet.title == "Amos 5" and sheet.texts(:title) == ["Amos 5"]
   expect sheet.texts(:listed_tags).has("x, b, y")
+}
+
+fn tested_sheet(lines: [Line], wanted: Shape? = none, limit: orders.Limit = 30) -> Drawing {
+  study = Study.new(Passage { title: none, lines }, wanted)
+  draw(study, trial: Trial.new(study, limit))
+}
+
+test "the headline gains the finding, and the count follows the word of equal centers" {
+  sheet = tested_sheet(lines_of("x x a a b b x"), limit: 5040)
+  expect sheet.texts(:heading)[0]
+    == "The mirrored pattern is stronger, and is drawn. These tags cannot tell it from chance."
+  notes = sheet.captions(:note)
+  expect notes[4].text == "This center is one of 2 that score equally."
+  expect notes[5].text.starts_with("Orders that score as well: ")
+  expect notes[4].at.y < notes[5].at.y < sheet.captions(:number)[0].at.y
+}
+
+test "a sheet with no pattern keeps its headline, and says only that there's nothing to test" {
+  lines = lines_of(each("a b", "a b a", "a a b b"))
+  sheet = tested_sheet(lines)
+  expect sheet.texts(:heading) == sheet_of(lines).texts(:heading)
+  expect sheet.texts(:note).count(text => text == "There is no pattern to test.") == 1
+  expect sheet.marks.size == sheet_of(lines).marks.size + 1
+}
+
+fn Point.raised(self, by: Int) -> Point { Point { x: @x, y: @y - by } }
+
+// The marks from the first rule on, which are the figure and then the lists, as if that rule were
+// at the top of the sheet.
+fn Drawing.body(self) -> List<Mark> {
+  start = @marks.find_where(mark => mark is :stroke(_)) else panic("a sheet has rules")
+  :stroke(rule) = @marks[start] else panic("that's the mark that was found")
+  top = rule.points[0].y
+  @marks[start..].map(mark => match mark {
+    :caption(caption) => Mark.caption(Caption { ..caption, at: caption.at.raised(top) })
+    :stroke(stroke) => :stroke(Stroke { ..stroke, points: stroke.points.map(at => at.raised(top)) })
+    :panel(panel) => :panel(Panel { ..panel, corner: panel.corner.raised(top) })
+    :arc(arc) =>
+      :arc(drawing.Arc { ..arc, top: arc.top.raised(top), bottom: arc.bottom.raised(top) })
+  })
+}
+
+test "the test against chance changes no line, bracket, center or list" (
+  scheme: Scheme,
+  wanted: Shape?,
+) {
+  lines = generated_lines(scheme)
+  (plain, tested) = (sheet_of(lines, wanted), tested_sheet(lines, wanted))
+  expect tested.width == plain.width
+  expect tested.body()[..plain.body().size] == plain.body()
 }
