@@ -2,6 +2,7 @@
 import cli
 import io
 import ./chance { Trial }
+import ./counts
 import ./directions { Direction }
 import ./drawing { Drawing }
 import ./orders
@@ -30,6 +31,7 @@ data Options {
   direction: Direction?,  // lay the sheet out this way (default: as the wording reads)
   chance: Bool,           // test the pattern against other orders of the lines
   orders: orders.Limit?,  // try at most N orders (default: 10000); implies --chance
+  counts: Bool,           // print the test's figures in place of the sheet; implies --chance
 }
 
 Options is cli.Cli {
@@ -42,16 +44,26 @@ Options is cli.Cli {
 
 // How many orders to try, if the test against chance was asked for.
 fn Options.order_limit(self) -> orders.Limit? {
-  if @chance { @orders else orders.default_limit } else { @orders }
+  if @chance or @counts { @orders else orders.default_limit } else { @orders }
 }
 
-fn sheet_for(input: [u8], options: Options) -> Drawing {
+// `counts` is there only if it was asked for.
+data Report { sheet: Drawing, counts: Text? }
+
+fn report_for(input: [u8], options: Options) -> Report {
   // The sheet has the file's own numbers and wording, from top to bottom in the file's order.
-  claim if succeeds { spell(passage_rows(result.marks), passage.lines_in(input)) }
-  claim if succeeds { go_down(passage_rows(result.marks)) }
+  claim if succeeds {
+    spell(passage_rows(result.sheet.marks), passage.lines_in(input))
+  }
+
+  claim if succeeds { go_down(passage_rows(result.sheet.marks)) }
 
   study = Study.new(passage.parse(input), options.pattern)
-  sheet.draw(study, options.direction, options.order_limit().map(limit => Trial.new(study, limit)))
+  trial = options.order_limit().map(limit => Trial.new(study, limit))
+  Report {
+    sheet: sheet.draw(study, options.direction, trial),
+    counts: if options.counts { trial.map(asked => counts.text(study, asked)) } else { none },
+  }
 }
 
 // A sheet that's sent to one of these is printed, even if the shell has pointed it at a file.
@@ -67,15 +79,20 @@ fn may_write_to(path: Path) -> Bool {
   file.size() == 0 or file.read_exact(0, 4) == "<svg".bytes
 }
 
-fn run(options: Options) {
-  input = io.reader_or_stdin(options.file?.path()).read_all()
-  svg = sheet_for(input, options).svg()
-  out = options.out?.path()
+fn save_or_print(svg: Str, out: Path?) {
   if out is some(path) and not may_write_to(path) {
     fail cli.invalid("chiasm", "--out may overwrite only an empty file or an SVG picture")
   }
 
   io.save_or_print(out, add => add(svg))
+}
+
+fn run(options: Options) {
+  input = io.reader_or_stdin(options.file?.path()).read_all()
+  report = report_for(input, options)
+  out = options.out?.path()
+  if out is not none or report.counts is none { save_or_print(report.sheet.svg(), out) }
+  if report.counts is some(text) { io.with_stdout(add => add(text)) }
 }
 
 fn main() -> u8 {

@@ -243,3 +243,114 @@ test "the number of orders is a whole number from 20 to 1,000,000" with scenario
     for value in ["20", "1000000"] { expect run_command("in --orders {value}").exit_code == 0 }
   })
 }
+
+test "a short, perfect mirror can't be told from chance" with scenarios {
+  figures = """
+    The mirrored pattern is stronger, and is drawn. These tags cannot tell it from chance.
+    Orders that score as well: 96 of 720 (13.4%).
+    points\tmirrored\tparallel\thigher
+    360\t48\t48\t96
+    240\t432\t432\t576
+    120\t240\t240\t48
+
+    """
+  with_tool(() => {
+    expect run_command("--counts", input: isaiah_6) == CommandResult { stdout: figures }
+  })
+}
+
+const amos = """
+  # King James Version.
+  title: Amos 5:4–6
+
+  4a For thus saith the LORD unto the house of Israel,
+     tags: the LORD, house
+  4b Seek ye me, and ye shall live:
+     tags: seek, live
+  5a But seek not Bethel,
+     tags: seek, Bethel
+  5b nor enter into Gilgal,
+     tags: Gilgal
+  5c and pass not to Beersheba:
+  5d for Gilgal shall surely go into captivity,
+     tags: Gilgal, ruin
+  5e and Bethel shall come to nought.
+     tags: Bethel, ruin
+  6a Seek the LORD, and ye shall live;
+     tags: seek, live, the LORD
+  6b lest he break out like fire in the house of Joseph, and devour it, and there be none to quench it in Bethel.
+     tags: house, ruin, Bethel, fire
+  """
+
+const amos_table = """
+  points\tmirrored\tparallel\thigher
+  480\t384\t384\t768
+  420\t4348\t4352\t8636
+  360\t6636\t6336\t10952
+  300\t19866\t19328\t18004
+  240\t7378\t7552\t1872
+  180\t1708\t2368\t88
+
+  """
+
+test "the figures are printed, and the sheet that's saved has the same" with scenarios {
+  set_time_limit(120s)
+  headline = "The mirrored pattern is stronger, and is drawn. Chance rarely matches it."
+  count = "Orders that score as well: 768 of 40,320 (2.0%)."
+  with_tool(() => {
+    write_file("amos.txt", amos)
+    expect run_command("amos.txt --counts --orders 40320 -o amos.svg")
+      == CommandResult { stdout: "{headline}\n{count}\n{amos_table}" }
+    svg = read_file("amos.svg") else panic("the sheet was saved")
+    expect svg.contains(">{headline}</text>") and svg.contains(">{count}</text>")
+  })
+}
+
+test "a weaker pattern that's drawn by request is tested against the same orders" with scenarios {
+  set_time_limit(120s)
+  verdict = "The mirrored pattern is stronger. The parallel one is drawn by request."
+  count = "Orders that score as well: 38,360 of 40,320 (95.2%)."
+  with_tool(() => {
+    write_file("amos.txt", amos)
+    expect run_command("amos.txt --counts --orders 1000000 --pattern parallel")
+      == CommandResult { stdout: "{verdict} It could be chance.\n{count}\n{amos_table}" }
+  })
+}
+
+test "a refrain scores the same in every order" with scenarios {
+  set_time_limit(120s)
+  refrain = List.filled_by(12, at => "{at + 1} Praise him.\n  tags: praise\n").join("")
+  figures = """
+    The two patterns tie. The mirrored one is drawn. It could be chance.
+    Sampled orders that score as well: 10,000 of 10,000 (100.0%).
+    points\tmirrored\tparallel\thigher
+    66\t10000\t10000\t10000
+
+    """
+  with_tool(() => {
+    expect run_command("--chance --counts", input: refrain) == CommandResult { stdout: figures }
+  })
+}
+
+test "couplets have no pattern to test, and no table" with scenarios {
+  couplets = "1 one\n  tags: a\n2 two\n  tags: a\n3 three\n  tags: b\n4 four\n  tags: b\n"
+  headline = "No pattern: no arrangement scores more than a single echo."
+  with_tool(() => {
+    expect run_command("--counts -o couplets.svg", input: couplets)
+      == CommandResult { stdout: "{headline}\nThere is no pattern to test.\n" }
+    svg = read_file("couplets.svg") else panic("the sheet was saved")
+    expect svg.contains(">There is no pattern to test.<") and not svg.contains("Against chance")
+  })
+}
+
+test "no figures are printed if the sheet can't be saved" with scenarios {
+  with_tool(() => {
+    write_file("notes.txt", "My notes on Isaiah.\n")
+    refusal = run_command("--counts -o notes.txt", input: isaiah_6)
+    expect refusal.exit_code == 2 and refusal.stdout == "" and refusal.stderr.contains("overwrite")
+    expect read_file("notes.txt") == "My notes on Isaiah.\n"
+
+    failure = run_command("--counts -o missing/out.svg", input: isaiah_6)
+    expect failure.exit_code == 2 and failure.stdout == ""
+  })
+}
