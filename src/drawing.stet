@@ -29,6 +29,7 @@ pub table Style | size: Int | leading: Int | weight: Int | family: Str {
   note          | 13        | 19           | 400         | sans
   listed_tags   | 13        | 19           | 400         | sans
   listed_lines  | 13        | 19           | 400         | sans
+  chart         | 13        | 19           | 400         | sans
 }
 
 pub fn Style.width(self, text: Str) -> Int { typeset.width(text, @size) }

@@ -293,6 +293,18 @@ const amos_table = """
 
   """
 
+// The chart's texts, and the class of each of its bars.
+fn chart_in(svg: Str) -> List<Text> {
+  var found = List<Text>()
+  for row in svg.lines() {
+    class = row.split('"').get(1) else continue
+    if class is "as-well" | "lower" { found.push(class) }
+    if class == "chart" { found.push(row.trim_suffix("</text>").cut('>').1 else "") }
+  }
+
+  found
+}
+
 test "the figures are printed, and the sheet that's saved has the same" with scenarios {
   set_time_limit(120s)
   headline = "The mirrored pattern is stronger, and is drawn. Chance rarely matches it."
@@ -303,6 +315,27 @@ test "the figures are printed, and the sheet that's saved has the same" with sce
       == CommandResult { stdout: "{headline}\n{count}\n{amos_table}" }
     svg = read_file("amos.svg") else panic("the sheet was saved")
     expect svg.contains(">{headline}</text>") and svg.contains(">{count}</text>")
+    expect chart_in(svg) == [
+      "480 points",
+      "as-well",
+      "768 orders",
+      "The drawn pattern has 480 points. Orders above this line score as well.",
+      "420 points",
+      "lower",
+      "8,636 orders",
+      "360 points",
+      "lower",
+      "10,952 orders",
+      "300 points",
+      "lower",
+      "18,004 orders",
+      "240 points",
+      "lower",
+      "1,872 orders",
+      "180 points",
+      "lower",
+      "88 orders",
+    ]
   })
 }
 
@@ -352,5 +385,25 @@ test "no figures are printed if the sheet can't be saved" with scenarios {
 
     failure = run_command("--counts -o missing/out.svg", input: isaiah_6)
     expect failure.exit_code == 2 and failure.stdout == ""
+  })
+}
+
+test "1 order in 20 is rare, and a Hebrew sheet's chart is flipped" with scenarios {
+  words = "אור מים ארץ שמים עץ פרי זרע כוכב עוף אדם".words().list()
+  var deep = ""
+  for at, word in words + words.reversed() { deep.add("{at + 1} {word}\n  tags: {word}\n") }
+
+  with_tool(() => {
+    expect run_command("--orders 20 -o deep.svg", input: deep) == CommandResult {}
+    svg = read_file("deep.svg") else panic("the sheet was saved")
+    expect svg.contains(" Chance rarely matches it.</text>")
+    expect svg.contains(">Sampled orders that score as well: 1 of 20 (5.0%).</text>")
+
+    // The longest bar starts near the right edge, and reaches past the middle.
+    longest =
+      svg.lines().first_where(row => row.contains(`class="lower"`) and row.contains(`width="360"`))
+    expect svg.contains(`width="760"`)
+      and longest?.split('"').get(3)?.to_int() is some(left)
+      and 240 < left < 320
   })
 }

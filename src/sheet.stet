@@ -1,5 +1,7 @@
-// Lays out the study sheet from top to bottom: the verdict, the figure, and the lists of echoes.
-import ./chance { Trial }
+// Lays out the study sheet from top to bottom: the verdict, the figure, the lists of echoes and any
+// chart of the test against chance.
+import ./chance { Tally, Trial }
+import ./chart
 import ./directions { Direction }
 import ./drawing { Caption, Drawing, Mark, Panel, Point, Stroke, Style, gray, hairline, ink }
 import ./echoes { full_points }
@@ -38,6 +40,8 @@ pub fn draw(study: Study, wanted: Direction? = none, trial: Trial? = none) -> Dr
   page.y = plan.draw(study, direction, page.y, edit page.marks)
   page.add_rule()
   page.add_lists(study)
+  if trial is some(:tested(tally)) { page.add_chart(tally) }
+  page.add_scoring_note()
   Drawing {
     title,
     direction,
@@ -126,6 +130,21 @@ fn Page.add_lists(edit self, study: Study) {
     @add_paragraph(:listed_tags, lone_tags.join(", "), ink)
     @y += 14
   }
+}
+
+fn Page.add_chart(edit self, tally: Tally) {
+  claim passage_rows(@marks) == passage_rows(old @marks)
+  claim all_text(old @marks).is_prefix_of(all_text(@marks))
+
+  @add_paragraph(:heading, "Against chance", ink)
+  @y = chart.draw(tally, Point { x: margin, y: @y }, edit @marks) + 6
+  @add_paragraph(:note, "Tags chosen with a pattern in mind can beat chance by themselves.", ink)
+  @y += 14
+}
+
+fn Page.add_scoring_note(edit self) {
+  claim passage_rows(@marks) == passage_rows(old @marks)
+  claim all_text(old @marks).is_prefix_of(all_text(@marks))
 
   scoring = "An echo is two lines that share a tag. Each shared tag earns it {full_points} points, "
     + "divided by the number of other lines with that tag and rounded up. "
