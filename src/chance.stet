@@ -67,6 +67,9 @@ pub table Finding | sentence: Str {
 }
 
 pub fn Tally.finding(self) -> Finding {
+  claim (result == :rare) == (20 * @as_well() <= @tried())
+  claim if result == :undecidable { not @is_sample }
+
   if @is_rare(@as_well()) { return :rare }
 
   // If even the best order isn't rare, then no way of writing these lines could have passed.
@@ -82,7 +85,14 @@ fn Tally.at_highest(self) -> Int {
 }
 
 // It's rounded up, so that a pattern never looks rarer than it is.
-fn Tally.tenths_of_percent(self) -> Int { (1000 * @as_well()).ceil_div(@tried()) }
+fn Tally.tenths_of_percent(self) -> Int {
+  claim (result - 1) * @tried() < 1000 * @as_well() <= result * @tried()
+
+  // The figure and the headline never disagree.
+  claim (result <= 50) == (@finding() == :rare)
+
+  (1000 * @as_well()).ceil_div(@tried())
+}
 
 pub fn Trial.sentence(self) -> Text {
   :tested(tally) = self else return "There is no pattern to test."

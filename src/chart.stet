@@ -20,6 +20,9 @@ data Bar { low: Int, high: Int, orders: Int }
 // Groups the scores into equal ranges, which are as narrow as the number of bars allows. One range
 // starts at the drawn pattern's points, so none has scores on both sides of them.
 fn bars(rows: [Row], drawn_points: Int) -> List<Bar> {
+  claim result.size <= 20
+  claim every bar in result { (bar.low >= drawn_points) == (bar.high >= drawn_points) }
+
   scored = rows.filter(row => row.higher > 0)
 
   // Scores often come in steps, such as 60. A range of 90 would hold one and two of them by turns.
@@ -36,12 +39,22 @@ fn bars(rows: [Row], drawn_points: Int) -> List<Bar> {
 
 fn group(rows: [Row], start: Int, range: Int) -> List<Bar> {
   require range >= 1
+  claim every bar in result { (bar.low >= start) == (bar.high >= start) }
 
-  rows.chunks_by(row => (row.points - start).floor_div(range)).map(run => Bar {
-    low: run[run.size - 1].points,
-    high: run[0].points,
-    orders: run.sum(row => row.higher),
-  })
+  var grouped = List<Bar>()
+  for row in rows {
+    invariant every bar in grouped { (bar.low >= start) == (bar.high >= start) }
+
+    if edit grouped.last() is some(bar)
+        and (bar.high - start).floor_div(range) == (row.points - start).floor_div(range) {
+      bar.low = row.points
+      bar.orders += row.higher
+    } else {
+      grouped.push(Bar { low: row.points, high: row.points, orders: row.higher })
+    }
+  }
+
+  grouped
 }
 
 fn Bar.label(self) -> Text {
@@ -66,14 +79,14 @@ pub fn draw(tally: Tally, corner: Point, edit marks: List<Mark>) -> Int {
 
   var y = corner.y
   for bar in all_bars.filter(bar => bar.low >= tally.drawn_points) {
-    marks.extend(scale.bar_marks(bar, y, "as-well", as_well_color))
+    scale.draw_bar(bar, y, "as-well", as_well_color, edit marks)
     y += Style.chart.leading
   }
 
-  marks.extend(drawn_marks(tally.drawn_points, Point { x: corner.x, y }))
+  mark_drawn(tally.drawn_points, Point { x: corner.x, y }, edit marks)
   y += Style.chart.leading + gap
   for bar in all_bars.filter(bar => bar.low < tally.drawn_points) {
-    marks.extend(scale.bar_marks(bar, y, "lower", lower_color))
+    scale.draw_bar(bar, y, "lower", lower_color, edit marks)
     y += Style.chart.leading
   }
 
@@ -83,32 +96,34 @@ pub fn draw(tally: Tally, corner: Point, edit marks: List<Mark>) -> Int {
 // Where the bars start across the sheet, and how many orders the longest one stands for.
 data Scale { start: Int, most_orders: Int }
 
-fn Scale.bar_marks(self, bar: Bar, top: Int, class: Str, color: Str) -> List<Mark> {
+fn Scale.draw_bar(self, bar: Bar, top: Int, class: Str, color: Str, edit marks: List<Mark>) {
+  claim passage_rows(marks) == passage_rows(old marks)
+  claim all_text(old marks).is_prefix_of(all_text(marks))
+
   y = top + Style.chart.leading / 2
+  label_at = Point { x: @start - gap, y }
+  marks.push(:caption(Caption { style: :chart, at: label_at, text: bar.label(), align: :end }))
+
   width = max(max_bar_width * bar.orders / @most_orders, min_bar_width)
   corner = Point { x: @start, y: y - bar_height / 2 }
-  count = bar.orders.with_noun("order", "orders")
-  [
-    :caption(Caption {
-      style: :chart,
-      at: Point { x: @start - gap, y },
-      text: bar.label(),
-      align: :end,
-    }),
-    :panel(Panel { class, corner, width, height: bar_height, color }),
-    :caption(Caption { style: :chart, at: Point { x: @start + width + gap, y }, text: count }),
-  ]
+  marks.push(:panel(Panel { class, corner, width, height: bar_height, color }))
+
+  at = Point { x: @start + width + gap, y }
+  marks.push(:caption(Caption { style: :chart, at, text: bar.orders.with_noun("order", "orders") }))
 }
 
 // Rules off the orders that score as well from the rest.
-fn drawn_marks(points: Int, corner: Point) -> List<Mark> {
+fn mark_drawn(points: Int, corner: Point, edit marks: List<Mark>) {
+  claim passage_rows(marks) == passage_rows(old marks)
+  claim all_text(old marks).is_prefix_of(all_text(marks))
+
   y = corner.y + (Style.chart.leading + gap) / 2
   end = corner.x + rule_width
   rule: List<Point> = [Point { x: corner.x, y }, Point { x: end, y }]
+  marks.push(:stroke(Stroke { class: "drawn", points: rule, color: as_well_color }))
+
   score = points.with_noun("point", "points")
   text = "The drawn pattern has {score}. Orders above this line score as well."
-  [
-    :stroke(Stroke { class: "drawn", points: rule, color: as_well_color }),
-    :caption(Caption { style: :chart, at: Point { x: end + gap, y }, text, color: as_well_color }),
-  ]
+  at = Point { x: end + gap, y }
+  marks.push(:caption(Caption { style: :chart, at, text, color: as_well_color }))
 }
