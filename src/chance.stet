@@ -3,7 +3,8 @@ import parallel
 import ./echoes
 import ./orders { Limit, Orders }
 import ./passage { Line }
-import ./patterns { Grid, Weights }
+import ./patterns { Grid, Weights, are_arranged }
+import ./rewriting { are_echoing, earned_by, is_best, is_echoing, is_rewriting, is_table_of }
 import ./study { Study }
 
 // The points of one order's best mirror and best parallel.
@@ -21,29 +22,119 @@ pub type Tally {
 pub type Trial = no_pattern | tested(Tally)
 
 pub fn Trial.new(study: Study, limit: Limit) -> Trial {
+  claim (result is :tested(_)) == study.has_pattern()
+  claim if result is :tested(tally) { tally.drawn_points == study.chosen.points }
+
+  // Each order scores what the whole passage would, if it were written that way.
+  claim if result is :tested(tally) {
+    real = study.passage.lines
+    echoing = echoing_places(real, weights_of(real))
+    tried = Orders.new(echoing.size, limit)
+    tally.tried() == tried.count
+      and tally.is_sample == tried.is_sample
+      and every index in 0..tried.count {
+        every rewritten: [Line] {
+          if is_rewriting(real, echoing, tried.get(index), rewritten) {
+            tally.scores[index].are_best_for(rewritten)
+          }
+        }
+      }
+  }
+
+  // The real order is always counted.
+  claim if result is :tested(tally) { tally.as_well() >= 1 }
+
   if not study.has_pattern() { return :no_pattern }
 
-  lines = echoing_lines(study.passage.lines)
-  weights = Grid.new(lines.size, echoes.find(lines)).weights
-  orders = Orders.new(lines.size, limit)
-  scores = parallel.filled_by(orders.count, index => score(weights, orders.get(index)))
+  lines = study.passage.lines
+  weights = weights_of(lines)
+  places = echoing_places(lines, weights)
+  orders = Orders.new(places.size, limit)
+  scores =
+    parallel.filled_by(orders.count, index => score(lines, weights, places, orders.get(index)))
+  proof the_real_order_scores_as_well(study, scores[0])
   :tested(Tally { drawn_points: study.chosen.points, is_sample: orders.is_sample, scores })
 }
 
-fn echoing_lines(lines: [Line]) -> List<Line> {
-  counts = echoes.count_tags(lines)
-  lines.filter(line => line.tags.any(tag => counts[tag] >= 2))
+fn weights_of(lines: [Line]) -> Weights {
+  claim is_table_of(lines, result)
+
+  Grid.new(lines.size, echoes.find(lines)).weights
 }
 
-fn score(weights: Weights, order: [Int]) -> Scores {
-  reordered = weights.reordered(order)
-  Scores { mirrored: reordered.best_points(:mirrored), parallel: reordered.best_points(:parallel) }
+// The positions of the lines that are in some echo.
+fn echoing_places(lines: [Line], weights: Weights) -> List<Int> {
+  proved require is_table_of(lines, weights)
+  claim are_echoing(lines, result)
+
+  var places = List<Int>()
+  for line in 0..lines.size {
+    invariant every j in 0..places.size {
+      0 <= places[j] < line and every i in 0..j { places[i] < places[j] }
+    }
+
+    invariant every done in 0..line { places.has(done) == is_echoing(lines, done) }
+
+    if has_echo(lines, weights, line) { places.push(line) }
+  }
+
+  places
+}
+
+fn has_echo(lines: [Line], weights: Weights, line: Size) -> Bool {
+  proved require is_table_of(lines, weights) and line < lines.size
+  claim result == is_echoing(lines, line)
+
+  any other in 0..lines.size { other != line and weights.between(line, other) != 0 }
+}
+
+// `order` says which of the echoing lines goes in each of their places.
+fn score(lines: [Line], weights: Weights, places: [Int], order: [Int]) -> Scores {
+  proved require is_table_of(lines, weights) and are_echoing(lines, places)
+  proved require is_permutation(order, range_list(0, places.size))
+  claim every rewritten: [Line] {
+    if is_rewriting(lines, places, order, rewritten) { result.are_best_for(rewritten) }
+  }
+
+  reordered = weights.reordered(order.map(at => places[at]))
+  scores = Scores {
+    mirrored: reordered.best_points(:mirrored),
+    parallel: reordered.best_points(:parallel),
+  }
+
+  prove every rewritten: [Line] {
+    if is_rewriting(lines, places, order, rewritten) { scores.are_best_for(rewritten) }
+  } by {
+    rewriting.the_table_is_reordered(lines, weights, places, order, rewritten, reordered)
+    rewriting.other_lines_change_no_score(rewritten, places, reordered, :mirrored, scores.mirrored)
+    rewriting.other_lines_change_no_score(rewritten, places, reordered, :parallel, scores.parallel)
+  }
+
+  scores
+}
+
+spec fn Scores.are_best_for(self, lines: [Line]) -> Bool {
+  is_best(lines, :mirrored, @mirrored) and is_best(lines, :parallel, @parallel)
+}
+
+proof fn the_real_order_scores_as_well(study: Study, scores: Scores) {
+  require scores.are_best_for(study.passage.lines)
+  claim scores.higher() >= study.chosen.points
+
+  spec pairs = study.chosen.brackets.map(echo => echo.pair)
+  prove are_arranged(study.chosen.shape, pairs, study.passage.lines.size)
+  prove earned_by(study.passage.lines, pairs) == study.chosen.points
 }
 
 pub fn Tally.tried(self) -> Int { @scores.size }
 
 // How many of the orders score as well as the drawn pattern.
-pub fn Tally.as_well(self) -> Int { @scores.count(order => order.higher() >= @drawn_points) }
+pub fn Tally.as_well(self) -> Int {
+  claim result
+    == @scores.count(order => order.mirrored >= @drawn_points or order.parallel >= @drawn_points)
+
+  @scores.count(order => order.higher() >= @drawn_points)
+}
 
 // How many orders have just these points as their best mirror, best parallel and higher score.
 pub data Row { points: Int, mirrored: Int = 0, parallel: Int = 0, higher: Int = 0 }

@@ -43,7 +43,7 @@ pub type Grid { pub readonly echoes: List<Echo>, pub readonly weights: Weights }
 pub fn Grid.new(line_count: Size, echoes: [Echo]) -> Grid {
   proved require in_order(echoes)
   proved require every echo in echoes { echo.pair.first < echo.pair.second < line_count }
-  claim result.echoes == echoes
+  claim result.echoes == echoes and result.weights.points.size == line_count
 
   var points = List.filled(line_count, List.filled(line_count, 0))
   for echo in echoes { points[echo.pair.first][echo.pair.second] = echo.points }
@@ -93,27 +93,88 @@ pub fn Grid.best(self, shape: Shape) -> Arrangement {
     prove every rival: [Echo] {
       if @allows(shape, rival) { total(rival) <= @weights.most(halves, 0, 0) }
     } by {
-      some_split_bounds(self, shape, rival, @weights.most(halves, 0, 0))
+      prove total(rival) == @weights.total(rival.map(echo => echo.pair))
+      some_split_bounds(@weights, shape, rival.map(echo => echo.pair), @weights.most(halves, 0, 0))
     }
   }
 
   @trace(halves)
 }
 
-// What `Grid.best` scores.
-pub fn Weights.best_points(self, shape: Shape) -> Int { @scores(@best_split(shape))[0][0] }
+// The pairs are among the first `line_count` lines, and make the shape.
+pub spec fn are_arranged(shape: Shape, pairs: [Pair], line_count: Int) -> Bool {
+  (every pair in pairs { pair.first < pair.second < line_count }) and every j in 0..pairs.size {
+    every i in 0..j { follows(shape, pairs[i], pairs[j]) }
+  }
+}
 
-// The table for the same lines in another order, which lists their present positions.
+pub spec fn Weights.at(self, first: Int, second: Int) -> Int {
+  if 0 <= first < @points.size and 0 <= second < @points[first].size {
+    @points[first][second]
+  } else {
+    0
+  }
+}
+
+pub spec fn Weights.total(self, pairs: [Pair]) -> Int {
+  pairs.sum(pair => @at(pair.first, pair.second))
+}
+
+// Some arrangement in this shape scores `points`, and none scores more.
+pub spec fn Weights.is_best(self, shape: Shape, points: Int) -> Bool {
+  (any pairs: [Pair] {
+    are_arranged(shape, pairs, @points.size) and @total(pairs) == points
+  })
+    and every rival: [Pair] {
+      if are_arranged(shape, rival, @points.size) { @total(rival) <= points }
+    }
+}
+
+pub fn Weights.best_points(self, shape: Shape) -> Int {
+  claim @is_best(shape, result)
+
+  halves = @best_split(shape)
+  spec best = @pairs_from(halves, 0, 0)
+  prove are_arranged(shape, best, @points.size) and @total(best) == @most(halves, 0, 0)
+  prove every rival: [Pair] {
+    if are_arranged(shape, rival, @points.size) { @total(rival) <= @most(halves, 0, 0) }
+  } by {
+    some_split_bounds(self, shape, rival, @most(halves, 0, 0))
+  }
+
+  @scores(halves)[0][0]
+}
+
+// The points of two lines, whichever comes first.
+pub fn Weights.between(self, a: Int, b: Int) -> Int {
+  claim result == @at(min(a, b), max(a, b))
+
+  @points[min(a, b)][max(a, b)]
+}
+
+// The table for the lines at these positions, written in this order.
 pub fn Weights.reordered(self, order: [Int]) -> Weights {
-  var points = List.filled(order.size, List.filled(order.size, 0))
-  for first, a in order {
-    for second in first + 1..order.size {
-      b = order[second]
-      points[first][second] = @points[min(a, b)][max(a, b)]
+  claim result.points.size == order.size
+  claim every second in 0..order.size {
+    every first in 0..second {
+      result.at(first, second)
+        == @at(min(order[first], order[second]), max(order[first], order[second]))
     }
   }
 
-  Weights { points }
+  Weights { points: List.filled_by(order.size, first => @reordered_row(order, first)) }
+}
+
+fn Weights.reordered_row(self, order: [Int], first: Size) -> List<Int> {
+  claim result.size == order.size
+  claim every second in first + 1..order.size {
+    result[second] == @at(min(order[first], order[second]), max(order[first], order[second]))
+  }
+
+  var row = List.filled(order.size, 0)
+  for second in first + 1..order.size { row[second] = @between(order[first], order[second]) }
+
+  row
 }
 
 // Returns the heaviest echo as an arrangement by itself. A tie is settled as it is in `best`.
@@ -340,38 +401,56 @@ spec fn Weights.bounds_splits(self, shape: Shape, limit: Int, points: Int) -> Bo
 }
 
 // Any arrangement fits the split that comes just after the first line of its last bracket.
-proof fn some_split_bounds(grid: Grid, shape: Shape, rival: [Echo], points: Int) {
-  require grid.allows(shape, rival)
-  require points >= 0 and grid.weights.bounds_splits(shape, grid.weights.points.size, points)
-  claim total(rival) <= points
+proof fn some_split_bounds(weights: Weights, shape: Shape, rival: [Pair], points: Int) {
+  require are_arranged(shape, rival, weights.points.size)
+  require points >= 0 and weights.bounds_splits(shape, weights.points.size, points)
+  claim weights.total(rival) <= points
 
   if rival.last() is some(last) {
-    rows = last.pair.first + 1
-    halves = Halves { shape, rows, columns: grid.weights.points.size - rows }
-    scores_bound(grid, halves, rival, 0, 0)
+    rows = last.first + 1
+    halves = Halves { shape, rows, columns: weights.points.size - rows }
+    scores_bound(weights, halves, rival, 0, 0)
+  }
+}
+
+// The pairs make the shape, and lie at or after the row and the column.
+spec fn Halves.holds(self, pairs: [Pair], row: Int, column: Int) -> Bool {
+  are_arranged(@shape, pairs, @rows + @columns) and every pair in pairs {
+    row <= pair.first < @rows and column <= @column_of(pair.second) < @columns
   }
 }
 
 // The score at a row and column is at least that of any brackets from there onward.
-proof fn scores_bound(grid: Grid, halves: Halves, rival: [Echo], row: Int, column: Int) {
-  require grid.weights.is_split_by(halves) and grid.allows(halves.shape, rival)
-  require every bracket in rival {
-    row <= bracket.pair.first < halves.rows
-      and column <= halves.column_of(bracket.pair.second) < halves.columns
-  }
-
-  claim total(rival) <= grid.weights.most(halves, row, column)
+proof fn scores_bound(weights: Weights, halves: Halves, rival: [Pair], row: Int, column: Int) {
+  require weights.is_split_by(halves) and halves.holds(rival, row, column)
+  claim weights.total(rival) <= weights.most(halves, row, column)
   decreases halves.rows - row + halves.columns - column
 
   if rival.first() is some(head) {
-    if row < head.pair.first {
-      scores_bound(grid, halves, rival, row + 1, column)
-    } else if column < halves.column_of(head.pair.second) {
-      scores_bound(grid, halves, rival, row, column + 1)
+    if row < head.first {
+      scores_bound(weights, halves, rival, row + 1, column)
+    } else if column < halves.column_of(head.second) {
+      scores_bound(weights, halves, rival, row, column + 1)
     } else {
-      scores_bound(grid, halves, rival[1..], row + 1, column + 1)
+      scores_bound(weights, halves, rival[1..], row + 1, column + 1)
     }
   }
+}
+
+// Pairs that score what `most` says.
+spec fn Weights.pairs_from(self, halves: Halves, row: Size, column: Size) -> [Pair] {
+  claim if @is_split_by(halves) {
+    halves.holds(result, row, column) and @total(result) == @most(halves, row, column)
+  }
+
+  claim result.size <= max(halves.rows - row, 0)
+  decreases halves.rows - row + halves.columns - column
+
+  if not @is_split_by(halves) or row >= halves.rows or column >= halves.columns { return [] }
+  most = @most(halves, row, column)
+  if most == @most(halves, row + 1, column) { return @pairs_from(halves, row + 1, column) }
+  if most == @most(halves, row, column + 1) { return @pairs_from(halves, row, column + 1) }
+  [Pair { first: row, second: halves.line_at(column) }] + @pairs_from(halves, row + 1, column + 1)
 }
 
 // The most points that a mirror can have from lines before `first` and after `second`.
