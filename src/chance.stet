@@ -107,6 +107,8 @@ fn score(lines: [Line], weights: Weights, places: [Int], order: [Int]) -> Scores
   } by {
     rewriting.the_table_is_reordered(lines, weights, places, order, rewritten, reordered)
     rewriting.other_lines_change_no_score(rewritten, places, reordered, :mirrored, scores.mirrored)
+
+    // The same goes for the other shape.
     rewriting.other_lines_change_no_score(rewritten, places, reordered, :parallel, scores.parallel)
   }
 
@@ -122,7 +124,6 @@ proof fn the_real_order_scores_as_well(study: Study, scores: Scores) {
   claim scores.higher() >= study.chosen.points
 
   spec pairs = study.chosen.brackets.map(echo => echo.pair)
-  prove are_arranged(study.chosen.shape, pairs, study.passage.lines.size)
   prove earned_by(study.passage.lines, pairs) == study.chosen.points
 }
 

@@ -43,8 +43,6 @@ fn group(rows: [Row], start: Int, range: Int) -> List<Bar> {
 
   var grouped = List<Bar>()
   for row in rows {
-    invariant every bar in grouped { (bar.low >= start) == (bar.high >= start) }
-
     if edit grouped.last() is some(bar)
         and (bar.high - start).floor_div(range) == (row.points - start).floor_div(range) {
       bar.low = row.points

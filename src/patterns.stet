@@ -93,7 +93,6 @@ pub fn Grid.best(self, shape: Shape) -> Arrangement {
     prove every rival: [Echo] {
       if @allows(shape, rival) { total(rival) <= @weights.most(halves, 0, 0) }
     } by {
-      prove total(rival) == @weights.total(rival.map(echo => echo.pair))
       some_split_bounds(@weights, shape, rival.map(echo => echo.pair), @weights.most(halves, 0, 0))
     }
   }
@@ -211,6 +210,8 @@ fn Weights.best_split(self, shape: Shape) -> Halves {
   var best = Halves { shape, rows: 0, columns: line_count }, best_points = 0
   for rows in 1..line_count {
     invariant best.shape == shape and @is_split_by(best) and best_points == @most(best, 0, 0)
+
+    // No split so far scores more.
     invariant @bounds_splits(shape, rows, best_points)
 
     halves = Halves { shape, rows, columns: line_count - rows }

@@ -99,12 +99,8 @@ pub proof fn the_table_is_reordered(
 
   claim is_table_at(rewritten, places, reordered)
 
-  permutation_size(rewritten, lines)
-  prove every at in order { 0 <= at < places.size }
   prove every j in 0..order.size {
     every i in 0..j { order[i] != order[j] }
-  } by {
-    no_repeats(order, places.size, i, j)
   }
 
   prove every second in 0..places.size {
@@ -130,11 +126,6 @@ pub proof fn the_table_is_reordered(
       moved_lines_earn_the_same(lines, rewritten, a, source, a, b)
     }
   }
-}
-
-proof fn no_repeats(order: [Int], size: Int, i: Int, j: Int) {
-  require is_permutation(order, range_list(0, size)) and 0 <= i < j < order.size
-  claim order[i] != order[j]
 }
 
 // The lines at `a` and `b` have moved to `c` and `d`.
@@ -192,7 +183,6 @@ proof fn spreading_keeps_the_score(
   claim is_reached(lines, shape, weights.total(pairs))
 
   spec spread = pairs.map(pair => Pair { first: places[pair.first], second: places[pair.second] })
-  prove are_arranged(shape, spread, lines.size)
   prove earned_by(lines, spread) == weights.total(pairs)
 }
 

@@ -60,16 +60,16 @@ pub fn headline(study: Study, trial: Trial? = none) -> Text {
   claim result.starts_with("The parallel pattern is stronger") == (verdict is :stronger(:parallel))
 
   drawn = study.chosen.shape
-  opening: Text = match study.verdict() {
+  ending: Text = if trial is some(:tested(tally)) { " {tally.finding().sentence}" } else { "" }
+  match study.verdict() {
     :no_echoes => "No pattern: no two lines share a tag."
     :single_echo => "No pattern: no arrangement scores more than a single echo."
-    :tie => "The two patterns tie. The {drawn.name} one is drawn."
-    :stronger(shape) if shape == drawn => "The {shape.name} pattern is stronger, and is drawn."
+    :tie => "The two patterns tie. The {drawn.name} one is drawn.{ending}"
+    :stronger(shape) if shape == drawn =>
+      "The {shape.name} pattern is stronger, and is drawn.{ending}"
     :stronger(shape) =>
-      "The {shape.name} pattern is stronger. The {drawn.name} one is drawn by request."
+      "The {shape.name} pattern is stronger. The {drawn.name} one is drawn by request.{ending}"
   }
-
-  if trial is some(:tested(tally)) { "{opening} {tally.finding().sentence}" } else { opening }
 }
 
 fn Page.add_comparison(edit self, study: Study, trial: Trial?) {
