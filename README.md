@@ -11,6 +11,7 @@ Build it with `stet build`, and open the sheets in a browser.
     tmp/main examples/amos.txt -o tmp/amos.svg
     tmp/main examples/genesis-9.txt > tmp/genesis.svg
     tmp/main examples/psalm-19.txt --pattern mirrored -o tmp/psalm.svg
+    tmp/main examples/amos.txt --counts --orders 40320 -o tmp/amos.svg
 
 With no file it reads standard input. `--pattern mirrored|parallel` draws that pattern even if it's
 the weaker, and the sheet says so. `--direction ltr|rtl` overrides the direction of the wording.
@@ -57,6 +58,43 @@ many score equally, and lists the others. A "No pattern" sheet marks no center o
 The time grows with the cube of the number of lines. 1,000 lines take about a second, and 3,000
 about 25 seconds.
 
+## Testing against chance
+`--chance` reorders the lines that are in some echo, and counts the orders that score as well as the
+drawn pattern. An order scores the higher of its best mirror and its best parallel, since either
+would have been drawn. A "No pattern" sheet isn't tested.
+
+`--orders N` takes a number from 20 to 1000000, and the default is 10000. If the lines have N orders
+or fewer, each is tried once. That's up to 7 lines by default, and up to 9 at most. Otherwise the
+sheet says "Sampled orders", which are the real order and N − 1 drawn ones. Every run draws the same
+ones, so publish N with your counts.
+
+The headline ends with one of these:
+- **Chance rarely matches it.** At most 1 in 20 of the orders score as well. That doesn't show what
+  the author meant: tags chosen with a pattern in mind can beat chance by themselves, and if you
+  test 20 passages, one may well pass by luck.
+- **These tags cannot tell it from chance.** Every order was tried, and more than 1 in 20 reach the
+  very highest score, so no order of these lines could have passed. It's no evidence against the
+  pattern. Even a perfect A B C C′ B′ A′ gets this.
+- **It could be chance.** More than 1 in 20 score as well, as 94% do for the Psalm 19 example.
+
+The percentage is rounded up. A sample's is an estimate, and near 5% the default one is usually
+within half a percentage point, so try more orders in a close case. The chart under "Against chance"
+has the highest scores at the top, and the orders that score as well are in red, above the line.
+
+`--counts` prints the headline, the count and a table in place of the sheet, which `-o` still saves.
+For each score, the table gives how many orders have it as their best mirror, as their best parallel
+and as the higher of the two. `--counts` and `--orders` each imply `--chance`.
+
+The time grows with the number of orders, and with the cube of the number of lines that are in some
+echo. These times are on four cores, and one core takes four times as long.
+
+| Lines | 10,000 orders        | 1,000,000 orders |
+|------:|----------------------|------------------|
+|    30 | 0.05 seconds         | 4 seconds        |
+|   100 | 1 second             | 100 seconds      |
+|   300 | 30 seconds           |                  |
+| 1,000 | about 25 minutes     |                  |
+
 ## What's proved, and what's only tested
 The proofs are about runs that finish, and take Unicode's tables and `trim` from the library. They
 stop before the drawing is written as SVG. The rules about brackets and scores are proved of the
@@ -85,6 +123,16 @@ Proved of the analysis, given the tags that were read for each line:
 - Any two lines that share a tag are either bracketed or left out. The drawing's text has every
   left-out echo under its heading, in a row with its tags, its points and its lines' numbers.
 
+Proved of the test against chance:
+- Each order that's tried moves just the lines that are in some echo. It's counted just when the
+  whole passage, written that way, has a mirror or a parallel that scores as much as the drawn one.
+- The real order is tried first, and is always counted. As many orders are tried as the lines have,
+  or N if that's fewer.
+- The percentage is the count's, rounded up. The finding is "Chance rarely matches it" just when at
+  most 1 in 20 are counted, which is just when the percentage is 5.0 or less.
+- No bar of the chart runs from a score below the drawn pattern's to one that's as high.
+- What's proved above of the wording and the left-out list holds with the test too.
+
 Proved about saving:
 - A sheet is saved over a file only after the program has looked in it, and found that it's empty or
   begins with `<svg`. That doesn't cover a file that changes after that look, or one that the shell
@@ -102,6 +150,11 @@ Only tested:
 - That mirrored brackets don't touch on the page, and that an arc's ends show their lines' numbers.
 - Where the lists' text goes, the indents, that nothing runs off the sheet, and that it's flipped.
 - The direction of each piece of text, which sets the order in which a viewer shows its words.
+- That no order comes twice when all are tried, which is tested for every size that can occur. That
+  draws favor no order, and that the counts repeat, whatever the wording, the tags' names, the lines
+  with no echo or the number of cores.
+- The choice between the other two findings, the table, the rest of the chart, and that the sheet
+  and `--counts` show what was counted. That the test changes no bracket, center or other list.
 - Writing the drawing as SVG, and printing it. test/sheets.py checks the wording, the brackets and
   the left-out list in the SVG itself.
 - That a sheet is saved whole or not at all, and that an empty file or a picture is replaced.
