@@ -1,7 +1,9 @@
 # Notes
 
 ## Open questions about the spec
-None.
+- Should `--outline` list the left-out echoes and the other centers? Its ticket's layout has no place
+  for them, but doesn't lift rules 4 and 9, and none of its cases has any. So an outline ends with
+  them when there are some. To drop them, say that those two rules are only about the sheet.
 
 ## Rules that must always hold
 1. My passage's wording and line order never change.
@@ -17,6 +19,9 @@ None.
     order is always counted.
 11. The same echoes and options always give the same counts.
 12. The test against chance never changes my lines, brackets, center or lists.
+13. The outline has the same letters, indents and bracket tags as the sheet, and turns at the same
+    place.
+14. Without `--outline`, nothing that's printed or saved is affected by it.
 
 ## Other rules that a user would notice
 - Lines stay in the file's order, whatever their numbers are.
@@ -59,4 +64,8 @@ None.
 - The chart has a row for each bar, with the highest score first, and no row for a score that no
   order got. Grouped scores fall in equal ranges, counted from the drawn pattern's points, and a bar
   is labeled with the lowest and highest score that's in it.
-- `--counts -o /dev/stdout` prints the sheet, and then the figures.
+- With `-o /dev/stdout`, the sheet is printed first, and then the figures or the outline.
+- The outline's left-out echoes and other centers are in the sheet's order. It doesn't list the
+  weaker pattern, or the tags on only one line.
+- Direction marks that I typed in a title, number, wording or tag stay in the outline.
+- `--outline` with `--counts` is refused before the passage is read or anything is saved.
