@@ -1,0 +1,103 @@
+import ./directions { Direction }
+import ./drawing { Caption, Drawing, Style }
+import ./passage { Passage }
+import ./patterns { Shape }
+import ./samples { Scheme, generated_lines, lines_of, study_of, with_long_tags, with_own_numbers }
+
+// The rows under the headline, up to the next blank one.
+fn passage_rows(study: Study) -> List<Text> {
+  text(study).split_text("\n\n").list()[1].lines().map(row => "{row}")
+}
+
+expect passage_rows(study_of("a b . b . a")) == [
+  "A 1 line 1 [a]",
+  "  B 2 line 2 [b]",
+  "    (center)",
+  "    3 line 3",
+  "  B′ 4 line 4 [b]",
+  "  5 line 5",
+  "A′ 6 line 6 [a]",
+]
+
+expect passage_rows(study_of("ax b . xa b .")) == [
+  "A 1 line 1 [a, x]",
+  "  B 2 line 2 [b]",
+  "  3 line 3",
+  "(second half)",
+  "A′ 4 line 4 [a, x]",
+  "  B′ 5 line 5 [b]",
+  "6 line 6",
+]
+
+test "a mirror of one bracket has a center if it's drawn by request, but not if it's no pattern" {
+  expect passage_rows(study_of("a b a b", :mirrored))
+    == ["A 1 line 1 [a]", "  (center)", "  2 line 2", "A′ 3 line 3 [a]", "4 line 4"]
+  expect passage_rows(study_of("a b a", :mirrored))
+    == ["A 1 line 1 [a]", "  2 line 2", "A′ 3 line 3 [a]"]
+}
+
+fn captions(drawn: Drawing, style: Style) -> List<Caption> {
+  drawn.marks.filter_map(mark => if mark is :caption(caption) and caption.style == style {
+    caption
+  } else {
+    none
+  })
+}
+
+// Retypes a sheet by the ticket's rules, going only by its captions and where they are.
+fn retyped(drawn: Drawing) -> List<Text> {
+  wordings = captions(drawn, :wording)
+  margin = wordings[0].at.x
+  numbers = captions(drawn, :number)
+  var rows = List<Text>(), above = 0, depth = 0
+  for at, number in numbers {
+    y = number.at.y
+    if captions(drawn, :landmark).first_where(found => above < found.at.y <= y) is some(landmark) {
+      steps = if landmark.text == "center" { depth + 1 } else { 0 }
+      rows.push("{"  ".repeat(steps)}({landmark.text})")
+    }
+
+    below = numbers.get(at + 1)?.at.y else drawn.height
+    wording = wordings.filter(row => y <= row.at.y < below)
+    depth = (wording[0].at.x - margin) / 30
+    var row = "{number.text} {wording.map(part => part.text).join("")}"
+    if captions(drawn, :letter).first_where(found => found.at.y == y) is some(letter) {
+      tags = captions(drawn, :tag).filter(label => above < label.at.y < y)
+      row = "{letter.text} {row} [{tags.map(label => label.text).join("")}]"
+    }
+
+    rows.push("  ".repeat(depth) + row)
+    above = y
+  }
+
+  rows
+}
+
+test "the outline has the sheet's letters, indents, tags and turn" (
+  scheme: Scheme,
+  wanted: Shape?,
+  direction: Direction?,
+) {
+  lines = with_own_numbers(with_long_tags(generated_lines(scheme)))
+  study = Study.new(Passage { title: none, lines }, wanted)
+  expect passage_rows(study) == retyped(sheet.draw(study, direction))
+}
+
+test "every small passage has its sheet's outline" {
+  wanted: Shape = each(:mirrored, :parallel)
+  for scheme in samples.small_schemes() {
+    study = study_of(scheme, wanted)
+    expect passage_rows(study) == retyped(sheet.draw(study))
+  }
+}
+
+test "the letters go on past Z, and the indents with them" {
+  wings: List<Text> = List.filled_by(27, at => "{Char.of(u32(0x4e00 + at)) else '.'}")
+  study = study_of((wings + wings.reversed()).join(" "))
+  expect passage_rows(study)[26..29] == [
+    "{" ".repeat(52)}AA 27 line 27 [{wings[26]}]",
+    "{" ".repeat(54)}(center)",
+    "{" ".repeat(52)}AA′ 28 line 28 [{wings[26]}]",
+  ]
+  expect passage_rows(study) == retyped(sheet.draw(study))
+}
