@@ -1,6 +1,7 @@
 import ./directions { Direction }
 import ./drawing { Caption, Drawing, Style }
-import ./passage { Passage }
+import ./model { Link }
+import ./passage { Line, Passage }
 import ./patterns { Shape }
 import ./samples { Scheme, generated_lines, lines_of, study_of, with_long_tags, with_own_numbers }
 
@@ -100,4 +101,75 @@ test "the letters go on past Z, and the indents with them" {
     "{" ".repeat(52)}AA′ 28 line 28 [{wings[26]}]",
   ]
   expect passage_rows(study) == retyped(sheet.draw(study))
+}
+
+// All that comes after the passage's rows.
+fn ending(study: Study) -> List<Text> {
+  text(study).split_text("\n\n").list()[2..].map(part => "{part.trim_end()}")
+}
+
+expect ending(study_of("a b b a")).is_empty()
+expect ending(study_of("a a b b")) == ["Left out: 1 echo\n[b] 3 & 4"]
+
+expect ending(study_of("x x a a b b x")) == [
+  "Left out: 3 echoes\n[b] 5 & 6\n[x] 1 & 2, 2 & 7",
+  "This center is one of 2 that score equally.\nOther centers, by innermost bracket: 5 & 6",
+]
+
+fn pairs_of(links: [Link], lines: [Line]) -> Text {
+  links.map(link => "{lines[link.first].number} & {lines[link.second].number}").join(", ")
+}
+
+fn expect_ending_as_modeled(lines: [Line], wanted: Shape?) {
+  model.Outcome { left_out: links, other_centers: centers, .. } = model.outcome(lines, wanted)
+  var expected = List<Text>()
+  if not links.is_empty() {
+    var list = "Left out: {links.size} {if links.size == 1 { "echo" } else { "echoes" }}"
+    var done = Set<List<Text>>()
+    for link in links.sorted_by(found => -found.points) {
+      if not done.add(link.tags) { continue }
+      alike = links.filter(found => found.tags == link.tags)
+      list.add("\n[{link.tags.join(", ")}] {pairs_of(alike, lines)}")
+    }
+
+    expected.push(list)
+  }
+
+  if not centers.is_empty() {
+    count = "This center is one of {centers.size + 1} that score equally."
+    expected.push("{count}\nOther centers, by innermost bracket: {pairs_of(centers, lines)}")
+  }
+
+  expect ending(Study.new(Passage { title: none, lines }, wanted)) == expected
+}
+
+test "it ends with the left-out echoes and the other centers, and no more" (
+  scheme: Scheme,
+  wanted: Shape?,
+) {
+  expect_ending_as_modeled(with_own_numbers(generated_lines(scheme)), wanted)
+}
+
+test "every small passage ends with the lists that the notes give" {
+  wanted: Shape = each(:mirrored, :parallel)
+  for scheme in samples.small_schemes() { expect_ending_as_modeled(lines_of(scheme), wanted) }
+}
+
+test "no invisible mark is added, even where the sheet has them, and none that was typed is lost" {
+  file = "title: \u{200f}אור\n1א אור\u{200f} one\ntags: אור, light\n1ב two\ntags: אור, light\n"
+    + "2א three\ntags: sea, ים\n2ב four\ntags: sea, ים\n"
+  study = Study.new(passage.parse(file), none)
+  expect sheet.draw(study).svg().contains("\u{2069}")
+  expect text(study).lines() == [
+    "\u{200f}אור",
+    "No pattern: no arrangement scores more than a single echo.",
+    "",
+    "A 1א אור\u{200f} one [אור, light]",
+    "A′ 1ב two [אור, light]",
+    "2א three",
+    "2ב four",
+    "",
+    "Left out: 1 echo",
+    "[sea, ים] 2א & 2ב",
+  ]
 }
