@@ -8,6 +8,7 @@ import ./drawing { Drawing }
 import ./orders
 import ./passage
 import ./patterns { Shape }
+import ./plain_outline
 import ./reading { go_down, passage_rows, spell }
 import ./sheet
 import ./study { Study }
@@ -32,7 +33,8 @@ data Options {
   chance: Bool,           // test the pattern against other orders of the lines
   orders: orders.Limit?,  // try at most N orders (default: 10000); implies --chance
   counts: Bool,           // print the test's figures in place of the sheet; implies --chance
-}
+  outline: Bool,          // print the outline as plain text in place of the sheet
+} where not (outline and counts), "--outline and --counts can't be used together"
 
 Options is cli.Cli {
   file as "FILE",
@@ -47,8 +49,8 @@ fn Options.order_limit(self) -> orders.Limit? {
   if @chance or @counts { @orders else orders.default_limit } else { @orders }
 }
 
-// `counts` is there only if it was asked for.
-data Report { sheet: Drawing, counts: Text? }
+// `text` is the outline or the figures, if either was asked for in place of the sheet.
+data Report { sheet: Drawing, text: Text? }
 
 fn report_for(input: [u8], options: Options) -> Report {
   // The sheet has the file's own numbers and wording, from top to bottom in the file's order.
@@ -60,10 +62,15 @@ fn report_for(input: [u8], options: Options) -> Report {
 
   study = Study.new(passage.parse(input), options.pattern)
   trial = options.order_limit().map(limit => Trial.new(study, limit))
-  Report {
-    sheet: sheet.draw(study, options.direction, trial),
-    counts: if options.counts { trial.map(asked => counts.text(study, asked)) } else { none },
+  text: Text? = if options.outline {
+    plain_outline.text(study, trial)
+  } else if options.counts {
+    trial.map(asked => counts.text(study, asked))
+  } else {
+    none
   }
+
+  Report { sheet: sheet.draw(study, options.direction, trial), text }
 }
 
 // A sheet that's sent to one of these is printed, even if the shell has pointed it at a file.
@@ -91,8 +98,8 @@ fn run(options: Options) {
   input = io.reader_or_stdin(options.file?.path()).read_all()
   report = report_for(input, options)
   out = options.out?.path()
-  if out is not none or report.counts is none { save_or_print(report.sheet.svg(), out) }
-  if report.counts is some(text) { io.with_stdout(add => add(text)) }
+  if out is not none or report.text is none { save_or_print(report.sheet.svg(), out) }
+  if report.text is some(text) { io.with_stdout(add => add(text)) }
 }
 
 fn main() -> u8 {
