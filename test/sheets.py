@@ -1,6 +1,6 @@
 #!/usr/bin/env python3
 # Runs the built program, reads its sheets with a real XML parser, and checks the rules on what a
-# viewer would be given.
+# viewer would be given. Each sheet's plain-text outline is checked against it too.
 import itertools
 import os
 import random
@@ -71,7 +71,41 @@ def check(lines, is_rtl, *options):
     ends = sorted((int(end.get("y")), end.text) for end in of_class(sheet, "arc_end"))
     touched = sorted({at for pair in left_out for at in pair})
     assert ends == [(levels[at], str(at)) for at in touched]
+
+    check_outline(source, options, run.stdout, left_out)
     return brackets
+
+
+def check_outline(source, options, svg, left_out):
+    """Checks that the outline is printed after the same sheet, and is what a reader would retype."""
+    command = [os.environ["PROGRAM"], *options, "--outline", "-o", "/dev/stdout"]
+    both = subprocess.run(command, input=source.encode(), stdout=subprocess.PIPE, check=True).stdout
+    assert both.startswith(svg)
+    headline, passage, *lists = both[len(svg):].decode().removesuffix("\n").split("\n\n")
+    sheet = ElementTree.fromstring(svg)
+    assert headline == of_class(sheet, "heading")[0].text
+
+    numbers, wordings = of_class(sheet, "number"), of_class(sheet, "wording")
+    letters, labels, landmarks = (
+        {int(text.get("y")): text.text for text in of_class(sheet, name)} for name in ("letter", "tag", "landmark")
+    )
+    levels = [int(number.get("y")) for number in numbers]
+    rows, above, steps = [], 0, 0
+    for number, y, below in zip(numbers, levels, levels[1:] + [int(sheet.get("height"))]):
+        for level, landmark in landmarks.items():
+            if above < level <= y:
+                rows.append("  " * (steps + 1) + "(center)" if landmark == "center" else f"({landmark})")
+        wording = [row for row in wordings if y <= int(row.get("y")) < below]
+        steps = abs(int(wording[0].get("x")) - int(wordings[0].get("x"))) // 30
+        row = f"{number.text} {''.join(part.text for part in wording)}"
+        if y in letters:
+            row = f"{letters[y]} {row} [{labels[y - 10]}]"
+        rows.append("  " * steps + row)
+        above = y
+    assert passage.split("\n") == rows
+
+    listed = re.findall(r"(\d+) & (\d+)", lists[0]) if lists else []
+    assert [(int(a), int(b)) for a, b in listed] == left_out
 
 
 rng = random.Random(1)
