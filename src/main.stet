@@ -60,6 +60,15 @@ fn report_for(input: [u8], options: Options) -> Report {
 
   claim if succeeds { go_down(passage_rows(result.sheet.marks)) }
 
+  // So does the outline, and nothing takes the sheet's place unless it was asked for.
+  claim if succeeds and options.outline {
+    result.text is some(shown) and plain_outline.quotes(shown.bytes, passage.lines_in(input))
+  }
+
+  claim if succeeds {
+    (result.text is not none) == (options.outline or options.counts)
+  }
+
   study = Study.new(passage.parse(input), options.pattern)
   trial = options.order_limit().map(limit => Trial.new(study, limit))
   text: Text? = if options.outline {
