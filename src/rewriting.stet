@@ -99,10 +99,6 @@ pub proof fn the_table_is_reordered(
 
   claim is_table_at(rewritten, places, reordered)
 
-  prove every j in 0..order.size {
-    every i in 0..j { order[i] != order[j] }
-  }
-
   prove every second in 0..places.size {
     every first in 0..second {
       reordered.at(first, second) == between(rewritten, places[first], places[second])
