@@ -21,7 +21,7 @@
 12. The test against chance never changes my lines, brackets, center or lists.
 13. The outline has the same letters, indents and bracket tags as the sheet, and turns at the same
     place.
-14. Without `--outline`, nothing that's printed or saved is affected by it.
+14. The outline never changes the sheet or the figures, and is printed only with `--outline`.
 
 ## Other rules that a user would notice
 - Lines stay in the file's order, whatever their numbers are.

@@ -12,6 +12,7 @@ Build it with `stet build`, and open the sheets in a browser.
     tmp/main examples/genesis-9.txt > tmp/genesis.svg
     tmp/main examples/psalm-19.txt --pattern mirrored -o tmp/psalm.svg
     tmp/main examples/amos.txt --counts --orders 40320 -o tmp/amos.svg
+    tmp/main examples/amos.txt --outline
 
 With no file it reads standard input. `--pattern mirrored|parallel` draws that pattern even if it's
 the weaker, and the sheet says so. `--direction ltr|rtl` overrides the direction of the wording.
@@ -57,6 +58,37 @@ many score equally, and lists the others. A "No pattern" sheet marks no center o
 
 The time grows with the cube of the number of lines. 1,000 lines take about a second, and 3,000
 about 25 seconds.
+
+## The outline as plain text
+`--outline` prints a short text in place of the sheet, without the points or the chart. For the
+passage above, it's:
+
+    Mark 2:27
+    The mirrored pattern is stronger, and is drawn.
+
+    A 27a The sabbath was made [sabbath]
+      B 27b for man, [man]
+        (center)
+      B′ 27c and not man [man]
+    A′ 27d for the sabbath. [sabbath]
+
+It has the sheet's letters, indents and bracket tags, and one row for each line, however long. A
+parallel has `(second half)` in place of a center, and "No pattern" has neither. `--pattern` chooses
+as usual, and `--chance` or `--orders` adds the count of orders under the headline.
+
+If any echoes are left out, or other centers score as well, the outline ends with them, so that it
+doesn't overstate its case:
+
+    Left out: 3 echoes
+    [b] 5 & 6
+    [x] 1 & 2, 2 & 7
+
+    This center is one of 2 that score equally.
+    Other centers, by innermost bracket: 5 & 6
+
+Nothing is flipped, and no direction marks are added, so right-to-left text is left to your editor.
+`--direction` affects only the sheet. With `-o`, the sheet is saved first, and nothing is printed if
+that fails. `--outline` can't be used with `--counts`.
 
 ## Testing against chance
 `--chance` reorders the lines that are in some echo, and counts the orders that score as well as the
@@ -133,6 +165,12 @@ Proved of the test against chance:
 - No bar of the chart runs from a score below the drawn pattern's to one that's as high.
 - What's proved above of the wording and the left-out list holds with the test too.
 
+Proved of the outline's text, before it's printed:
+- If a file is accepted, the outline has each numbered row's number and wording, unchanged but for
+  the space around it, in the file's order.
+- It ends with the list of left-out echoes and the list of other centers, and each of those has the
+  two line numbers of every echo that belongs in it.
+
 Proved about saving:
 - A sheet is saved over a file only after the program has looked in it, and found that it's empty or
   begins with `<svg`. That doesn't cover a file that changes after that look, or one that the shell
@@ -155,6 +193,10 @@ Only tested:
   with no echo or the number of cores.
 - The choice between the other two findings, the table, the rest of the chart, and that the sheet
   and `--counts` show what was counted. That the test changes no bracket, center or other list.
+- That the outline has the sheet's letters, indents, bracket tags and turn, which are compared with
+  the drawing and with the SVG itself. Its opening rows, that each line has just one row, that no
+  direction mark is added, and its lists' tags, counts and order, and that they have no extra entry.
+- That `--outline` doesn't change the sheet, and prints nothing if the sheet can't be saved.
 - Writing the drawing as SVG, and printing it. test/sheets.py checks the wording, the brackets and
   the left-out list in the SVG itself.
 - That a sheet is saved whole or not at all, and that an empty file or a picture is replaced.
