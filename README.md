@@ -128,9 +128,13 @@ echo. These times are on four cores, and one core takes four times as long.
 | 1,000 | about 25 minutes     |                  |
 
 ## What's proved, and what's only tested
-The proofs are about runs that finish, and take Unicode's tables and `trim` from the library. They
-stop before the drawing is written as SVG. The rules about brackets and scores are proved of the
-analysis, and it's only tested that the picture follows it.
+The program reads your file and makes an *analysis*, which is the echoes, brackets, scores and
+verdict. It lays that out as a *drawing*, which it then writes as SVG. The rules about brackets and
+scores are proved of the analysis. It's only tested that the drawing follows them, that the SVG
+matches the drawing, and that your options, such as `--pattern` and `--orders`, are passed on.
+
+The proofs are about runs that finish. They trust Stet's library for Unicode's tables, and for
+removing the space around a line's wording.
 
 Proved, from the file to the drawing:
 - If a file is accepted, the drawing has each numbered row's number and wording, once and unchanged
@@ -141,17 +145,16 @@ Proved of the analysis, given the tags that were read for each line:
 - Every bracket has at least one tag, and its tags are just those that both of its lines carry.
 - Mirrored brackets never cross, or share a line.
 - An echo's points follow the formula under Scoring, with the true number of lines for each tag.
-- The formula never gives a rarer tag fewer points, and gives a tag on up to 12 lines more than any
-  commoner one. So an echo on one tag never outscores an echo that has a rarer tag.
+- A rarer tag never gets fewer points than a commoner one, and always gets more if it's on 12 lines
+  or fewer. So an echo on one tag never outscores an echo that has a rarer tag.
 - No mirrored or parallel arrangement scores more than the one reported for that shape, and a
   reported score is the sum of its brackets. Unless you ask for a pattern, the one with more points
   is chosen, or the mirror on a tie.
 - The verdict is "No pattern" just when there's no echo or nothing beats a single one. Otherwise it
   names the shape with more points, or a tie, and never on the strength of one bracket. The
   headline's opening words are that verdict.
-- When a mirror is drawn and the verdict isn't "No pattern", the other centers are just the
-  innermost brackets of the mirrors that score as much, but for the drawn one's. Each comes once, in
-  order. Any other sheet has none.
+- The other centers are all those that score as well as the chosen mirror's, and no more. Each is
+  named once, by its innermost bracket, in the file's order. A parallel or "No pattern" has none.
 - Any two lines that share a tag are either bracketed or left out. The drawing's text has every
   left-out echo under its heading, in a row with its tags, its points and its lines' numbers.
 
@@ -166,15 +169,18 @@ Proved of the test against chance:
 - What's proved above of the wording and the left-out list holds with the test too.
 
 Proved of the outline's text, before it's printed:
-- If a file is accepted, the outline has each numbered row's number and wording, unchanged but for
-  the space around it, in the file's order.
-- It ends with the list of left-out echoes and the list of other centers, and each of those has the
-  two line numbers of every echo that belongs in it.
+- If a file is accepted, each numbered row's number and whole wording appear in the outline, in the
+  file's order.
+- The lists at its end have the two line numbers of every left-out echo and every other center.
+
+Those two proofs show only that the text is there, so `1 & 2` would count as found in `11 & 23`.
+It's only tested that each line and echo has an entry of its own, and that nothing else is added.
 
 Proved about saving:
-- A sheet is saved over a file only after the program has looked in it, and found that it's empty or
-  begins with `<svg`. That doesn't cover a file that changes after that look, or one that the shell
-  has pointed a standard stream at, as with `>`.
+- A sheet is saved over an ordinary file only after the program has found that it's empty or begins
+  with `<svg`. Whatever follows that `<svg` is replaced too, even if it's your own writing. The proof
+  doesn't cover a file that changes after that look, a device, or a file that the shell has pointed a
+  standard stream at, as with `>`.
 
 Only tested:
 - That a well-formed file is accepted, that the title is read, that each tag goes to the line above
@@ -191,11 +197,12 @@ Only tested:
 - That no order comes twice when all are tried, which is tested for every size that can occur. That
   draws favor no order, and that the counts repeat, whatever the wording, the tags' names, the lines
   with no echo or the number of cores.
-- The choice between the other two findings, the table, the rest of the chart, and that the sheet
-  and `--counts` show what was counted. That the test changes no bracket, center or other list.
+- The choice between "It could be chance" and "These tags cannot tell it from chance".
+- That the count, percentage and finding are printed as they were worked out, and that the table and
+  the rest of the chart are right. That the test against chance changes no bracket, center or list.
 - That the outline has the sheet's letters, indents, bracket tags and turn, which are compared with
-  the drawing and with the SVG itself. Its opening rows, that each line has just one row, that no
-  direction mark is added, and its lists' tags, counts and order, and that they have no extra entry.
+  the drawing and with the SVG itself.
+- The outline's opening rows, and the headings, tags, counts and order of its lists.
 - That `--outline` doesn't change the sheet, and prints nothing if the sheet can't be saved.
 - Writing the drawing as SVG, and printing it. test/sheets.py checks the wording, the brackets and
   the left-out list in the SVG itself.
