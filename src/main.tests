@@ -170,6 +170,23 @@ test "a file that isn't empty and doesn't begin with <svg is left alone" with sc
   })
 }
 
+const picture = `<svg xmlns="http://www.w3.org/2000/svg"><text>Mark 2:27</text></svg>`
+
+test "an article that's written under a sheet, or between two, is left alone" with scenarios {
+  article = each(
+    "{picture}\n\nThe saying turns on its two words for man.\n",
+    "{picture}\n\nCompare the sheet above with the one below.\n\n{picture}\n",
+  )
+  with_tool(() => {
+    write_file("article.md", article)
+    for options in ["-o article.md", "--outline -o article.md"] {
+      refusal = run_command(options, input: mark)
+      expect refusal.exit_code == 2 and refusal.stdout == ""
+      expect refusal.stderr.contains("overwrite") and read_file("article.md") == article
+    }
+  })
+}
+
 test "a file that can't be read is left alone" with scenarios {
   with_tool(() => {
     write_file("out.svg", "notes")
