@@ -19,9 +19,20 @@ claim never uses files except [files.read, io.save_or_print]
 claim before io.save_or_print(out, _) {
   if out is some(path) and not is_standard_stream(path) {
     (last io.stat(path) returned stat and stat?.kind != :file) or every contents: List<u8> {
-      if io.holds(path.display(), contents) { contents.is_empty() or contents.starts_with("<svg") }
+      if io.holds(path.display(), contents) { contents.is_empty() or is_only_a_picture(contents) }
     }
   }
+}
+
+// The picture ends somewhere, and nothing is written after any place where it could end.
+spec fn is_only_a_picture(contents: [u8]) -> Bool {
+  contents.starts_with("<svg")
+    and (any at in 0..contents.size { appears_at(contents, "</svg>", at) })
+    and every at in 0..contents.size {
+      if appears_at(contents, "</svg>", at) {
+        every byte in contents[at + "</svg>".size..] { byte is ' ' | '\t' | '\r' | '\n' }
+      }
+    }
 }
 
 // Finds the echoes between a passage's tagged lines, and draws them as an SVG study sheet.

@@ -187,6 +187,37 @@ test "an article that's written under a sheet, or between two, is left alone" wi
   })
 }
 
+// What a file may have after its opening <svg.
+table Content | text: Str | is_blank: Bool {
+  end_tag     | "</svg>"  | false
+  cut_tag     | "</svg"   | false
+  start_tag   | "<svg>"   | false
+  note        | "note"    | false
+  wide_space  | "\u{a0}"  | false
+  page_break  | "\u{c}"   | false
+  spaces      | " \t"     | true
+  line_end    | "\r\n"    | true
+}
+
+test "a file is replaced just when nothing is written after its picture's end" (
+  inside: List<Content>,
+  after: List<Content>,
+) with scenarios {
+  with_tool(() => {
+    for parts in [inside, inside + [Content.end_tag] + after] {
+      held = "<svg" + parts.map(part => part.text).join("")
+      write_file("out.svg", held)
+      saving = run_command("in -o out.svg")
+      if parts.find(:end_tag) is some(end) and parts[end + 1..].all(part => part.is_blank) {
+        expect saving == CommandResult {} and read_file("out.svg") == run_command("in").stdout
+      } else {
+        expect saving.exit_code == 2 and saving.stderr.contains("overwrite")
+        expect read_file("out.svg") == held
+      }
+    }
+  })
+}
+
 test "a file that can't be read is left alone" with scenarios {
   with_tool(() => {
     write_file("out.svg", "notes")
