@@ -12,7 +12,8 @@
 4. Every echo that isn't a bracket is listed as left out.
 5. A rarer tag never counts for less than a commoner one.
 6. The comparison is fair: no mirrored or parallel arrangement scores more than the one reported.
-7. Saving never replaces anything of mine but an empty file or an SVG picture.
+7. Saving never replaces anything of mine but an empty file or an SVG picture, and never loses
+   anything that I wrote after a picture's end, which is its first `</svg>`.
 8. A line never gets the tags of a numbered line that I commented out.
 9. When a center is marked, every center that scores as well is named, and no other.
 10. An order is counted just when my passage, written in that order, would score as well. The real
@@ -55,7 +56,8 @@
   sheet's own words are always in English.
 - In a list of tags, one that reads the other way is kept whole, by invisible isolating marks.
 - Brackets are thinner, and arcs fainter, when they're worth fewer points.
-- `-o` refuses a file that it can't read, and a picture that has anything before its `<svg`.
+- `-o` refuses a file that it can't read, and a picture that has anything before its `<svg`. After
+  its `</svg>`, only ASCII's space, tab, CR and LF count as blank, so a no-break space is refused.
 - `-o /dev/stdout` and `-o /dev/stderr` print, whatever the shell has pointed that stream at. So do
   /dev/fd/1 and /dev/fd/2. Under any other name, a stream that leads to a file counts as that file.
 - Sampled orders are drawn independently, so one can come up twice, and so can the real one. The

@@ -16,8 +16,12 @@ Build it with `stet build`, and open the sheets in a browser.
 
 With no file it reads standard input. `--pattern mirrored|parallel` draws that pattern even if it's
 the weaker, and the sheet says so. `--direction ltr|rtl` overrides the direction of the wording.
-`-o` replaces only a file that's empty or begins with `<svg`, as an earlier sheet does.
 The exit code is 1 for a mistake in the passage, and 2 for a wrong option or a problem with a file.
+
+`-o` replaces a file only if it's empty or is just a picture, as an earlier sheet is. That means it
+begins with `<svg`, and has nothing but spaces, tabs and line ends after its first `</svg>`. Any
+other file is refused, and left as it was. What you add inside a picture, anywhere before that
+`</svg>`, is replaced with it.
 
 ## Writing a passage
 A passage is a UTF-8 text file:
@@ -177,10 +181,10 @@ Those two proofs show only that the text is there, so `1 & 2` would count as fou
 It's only tested that each line and echo has an entry of its own, and that nothing else is added.
 
 Proved about saving:
-- A sheet is saved over an ordinary file only after the program has found that it's empty or begins
-  with `<svg`. Whatever follows that `<svg` is replaced too, even if it's your own writing. The proof
-  doesn't cover a file that changes after that look, a device, or a file that the shell has pointed a
-  standard stream at, as with `>`.
+- A sheet is saved over an ordinary file only after the program has found that it's empty, or that it
+  begins with `<svg`, has a `</svg>`, and has only spaces, tabs and line ends after the first one.
+  The proof doesn't cover a file that changes during or after that look, a device, or a file that
+  the shell has pointed a standard stream at, as with `>`.
 
 Only tested:
 - That a well-formed file is accepted, that the title is read, that each tag goes to the line above

@@ -103,12 +103,22 @@ fn may_write_to(path: Path) -> Bool {
   if is_standard_stream(path) or io.stat(path)?.kind != :file { return true }
 
   file = io.open(path) catch io.Error { reason: :denied, .. } { return false }
-  file.size() == 0 or file.read_exact(0, 4) == "<svg".bytes
+  if file.size() == 0 { return true }
+  file.read_exact(0, 4) == "<svg".bytes and ends_with_its_picture(file.read_all())
+}
+
+// A later </svg> may belong to a second picture, with an article between the two.
+fn ends_with_its_picture(contents: [u8]) -> Bool {
+  end = contents.find_bytes("</svg>") else return false
+  contents[end + "</svg>".size..].all(byte => byte is ' ' | '\t' | '\r' | '\n')
 }
 
 fn save_or_print(svg: Str, out: Path?) {
   if out is some(path) and not may_write_to(path) {
-    fail cli.invalid("chiasm", "--out may overwrite only an empty file or an SVG picture")
+    fail cli.invalid(
+      "chiasm",
+      "--out may overwrite only an empty file or an SVG picture with nothing after it",
+    )
   }
 
   io.save_or_print(out, add => add(svg))

@@ -230,7 +230,16 @@ test "a file that can't be read is left alone" with scenarios {
 
 test "an empty file or an SVG picture is replaced" with scenarios {
   with_tool(() => {
-    write_file("out.svg", each("", "<svg", run_command("in --direction rtl").stdout))
+    write_file("out.svg", each("", "{picture} \t\r\n\n", run_command("in --direction rtl").stdout))
+    expect run_command("in -o out.svg") == CommandResult {}
+    expect read_file("out.svg") == run_command("in").stdout
+  })
+}
+
+test "a sheet is replaced even if its passage quotes a picture's end" with scenarios {
+  quoting = "title: </svg>\n1 a </svg> b\ntags: </svg>\n2 c\ntags: </svg>"
+  with_tool(() => {
+    expect run_command("-o out.svg", input: quoting) == CommandResult {}
     expect run_command("in -o out.svg") == CommandResult {}
     expect read_file("out.svg") == run_command("in").stdout
   })

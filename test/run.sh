@@ -15,6 +15,14 @@ code=0
 grep -q overwrite err
 grep -q 'tags: x' passage.txt
 
+# Nor can an article that was written under a sheet.
+echo 'The saying turns on its two words for man.' | cat sheet.svg - | tee article.md > kept.md
+code=0
+"$PROGRAM" passage.txt -o article.md 2> err || code=$?
+[ "$code" = 2 ]
+grep -q overwrite err
+cmp article.md kept.md
+
 # Looking in the output doesn't get in the way of pipes, devices and streams.
 "$PROGRAM" passage.txt -o /dev/null
 "$PROGRAM" passage.txt -o /dev/stdout | cmp - sheet.svg
