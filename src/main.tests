@@ -73,6 +73,33 @@ test "a number that runs into its first word is refused, with advice" with scena
   })
 }
 
+// Whatever was asked for, nothing is printed or saved.
+fn expect_refused(source: Str, message: Str) {
+  with_tool(() => {
+    for options in ["", "--outline", "--counts -o out.svg"] {
+      expect run_command(options, input: source)
+        == CommandResult { exit_code: 1, stderr: "chiasm: {message}\n" }
+    }
+
+    expect read_file("out.svg") is none
+  })
+}
+
+test "a note after a tag is refused, with advice" with scenarios {
+  genesis = """
+    1 Let there be light.
+      tags: light # check, later
+    2 Let the waters be gathered,
+      tags: sea
+    3 and he called them Seas.
+      tags: sea
+    4 Let the earth bring forth grass.
+      tags: earth # unsure, later
+    """
+  advice = "a comment needs a row of its own, and a tag can hold # only straight before a digit"
+  expect_refused(genesis, "row 2: {advice}")
+}
+
 test "two forms of a Greek word are two tags, and make no bracket" with scenarios {
   greek = """
     4aα ὁ λόγος ἐν ἁμαρτίᾳ
