@@ -32,6 +32,7 @@ pub table Mistake | message: LogLine {
   repeated_number | "an earlier line has the same number"
   early_tags      | "tags: has to come after the numbered line that it describes"
   stray_tags      | "tags: follows a commented-out line, so comment it out too or move the comment"
+  note_in_tags    | "a comment needs a row of its own, and a tag can hold # only straight before a digit"
   second_title    | "the passage already has a title"
 }
 

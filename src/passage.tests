@@ -309,3 +309,62 @@ test "every letter keeps its iota subscript, and any other is matched by Unicode
     }
   }
 }
+
+// What may be typed on a tags: row, and what a reader sees of it. Any digit is seen as 0, and
+// anything else that has no special meaning as x.
+table Glyph    | text: Str   | seen: Str {
+  letter       | "a"         | "x"
+  raised       | "²"         | "x"
+  digit        | "4"         | "0"
+  arabic_digit | "٥"         | "0"
+  brahmi_digit | "\u{11067}" | "0"
+  hash         | "#"         | "#"
+  separator    | ", "        | ", "
+  space        | " "         | " "
+  rtl_mark     | "\u{200f}"  | ""
+  joiner       | "\u{2060}"  | ""
+}
+
+fn text_of(glyphs: [Glyph]) -> Text { glyphs.map(glyph => glyph.text).join("") }
+
+// README.md's rules for a tags: row.
+fn mistake_in(glyphs: [Glyph]) -> Mistake? {
+  seen = glyphs.map(glyph => glyph.seen).join("")
+  if seen.count("#") > seen.count("#0") { return :note_in_tags }
+  none
+}
+
+fn expect_tags_as_seen(glyphs: [Glyph]) {
+  // These rows may hold anything.
+  row = text_of(glyphs)
+  opening = "title: <{row}>\n# tags: {row}\n1 <{row}>\n"
+  expect parse(opening) == Passage { title: "<{row}>", lines: [Line("1", "<{row}>")] }
+
+  file = "{opening}tags:{row}"
+  if mistake_in(glyphs) is some(mistake) {
+    expect parse(file) fails ReadError.bad_row(4, mistake)
+    return
+  }
+
+  var spellings = Map<Text, Text>()
+  for part in glyphs.split_where(glyph => glyph.seen.starts_with(",")) {
+    visible = text_of(part.filter(glyph => glyph.seen != "")).words().list().join(" ")
+    if visible != "" {
+      _ = spellings.get_or_insert(visible, text_of(part).words().list().join(" "))
+    }
+  }
+
+  expect tags_of(file) == [spellings.values()]
+}
+
+test "a tags: row is read as its writer meant it, or refused" (glyphs: List<Glyph>) {
+  expect_tags_as_seen(glyphs)
+}
+
+test "every short tags: row is read as its writer meant it, or refused" {
+  var rows: List<List<Glyph>> = [[]]
+  for _ in 0..4 {
+    rows = rows.flat_map(row => Glyph.all.map(glyph => row + [glyph]))
+    for row in rows { expect_tags_as_seen(row) }
+  }
+}
