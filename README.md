@@ -49,6 +49,10 @@ vowel points and iota subscripts themselves count, so ἁμαρτίᾳ and ἁμ
 follows Unicode's general rules, and not a language's own. So German Maße and Masse are one tag,
 while Turkish İman and iman are two.
 
+A comment needs a row of its own. So a `tags:` row is refused if it has a `#`, unless a digit comes
+straight after it, as in `Strong's #430`. Invisible marks are looked past, and a digit may be of any
+script. Wording, titles and comments may hold any `#`.
+
 To leave a line out, put `#` before it and before its `tags:` rows. Any comment that begins with a
 digit counts as such a line, so a `tags:` row between it and the next numbered line is refused.
 
@@ -189,7 +193,8 @@ Proved about saving:
 Only tested:
 - That a well-formed file is accepted, that the title is read, that each tag goes to the line above
   it, and that the spellings of a tag are matched.
-- That a repeated number, one that runs into a word and a commented-out line's tags are refused.
+- That a repeated number, one that runs into a word and a commented-out line's tags are refused. So
+  is a note on a `tags:` row.
 - Which of several equally good arrangements is drawn.
 - That the sheet shows the headline, scores, brackets, labels, letters, center and arcs that the
   analysis found, that its other lists are right, and that no list has an extra entry. Most of these

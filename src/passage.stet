@@ -117,12 +117,23 @@ fn Reader.add_tags(edit self, list: Str) {
 
   edit line = @passage.lines.last() else fail Mistake.early_tags
   if @is_line_commented_out { fail Mistake.stray_tags }
+  check_tags(list)
   for part in unicode.split_where(list, c => is_comma(c)) {
     tag = unicode.words(part).join(" ")
     key = tag_key(tag)
     if not key.is_empty() { line.add_tag(@spellings.get_or_insert(key, tag)) }
   }
 }
+
+// Refuses a list that would be read as other tags than the scholar meant.
+fn check_tags(list: Str) {
+  seen = as_seen(list).char_list()
+  for at, c in seen {
+    if c == '#' and not has_digit_at(seen, at + 1) { fail Mistake.note_in_tags }
+  }
+}
+
+fn has_digit_at(chars: [Char], at: Int) -> Bool { chars.get(at) is some(c) and unicode.is_digit(c) }
 
 fn Reader.set_title(edit self, value: Str) {
   if @passage.title is not none { fail Mistake.second_title }
