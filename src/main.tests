@@ -100,6 +100,59 @@ test "a note after a tag is refused, with advice" with scenarios {
   expect_refused(genesis, "row 2: {advice}")
 }
 
+test "a comma between digits is refused, with advice" with scenarios {
+  revelation = """
+    title: Revelation 7
+    4 And there were sealed an hundred and forty and four thousand.
+      tags: sealed, 144,000
+    5 Of the tribe of Juda were sealed twelve thousand.
+      tags: sealed, 12,000
+    """
+  advice = "a tag can't hold a comma, so take out the one between digits, or put a space after it"
+  expect_refused(revelation, "row 3: {advice} to make two tags")
+}
+
+test "a comma inside brackets is refused" with scenarios {
+  jonah = """
+    1 Arise,
+      tags: arise (qal)
+    2 go to Nineveh,
+      tags: go (qal, impv)
+    3 and speak.
+      tags: speak (piel, impv)
+    """
+  expect_refused(jonah, "row 4: a tag can't hold a comma, even inside brackets")
+}
+
+test "a #, a comma or a bracket that can't be misread is accepted" with scenarios {
+  source = """
+    title: Draft #two (1,2)
+    # tags: 144,000 (a, b) # later
+    1 God sealed 144,000 (all, he says) # so
+      tags: Strong's #430, 12, 40
+    2 Go, and hear.
+      tags: go (qal),hear [piel]
+    3 Hear, and go.
+      tags: hear [piel], go (qal)
+    4 God counted them.
+      tags: 1) count, 40,Strong's #430, ]mlk, mlk[
+    """
+  printed = """
+    Draft #two (1,2)
+    The mirrored pattern is stronger, and is drawn.
+
+    A 1 God sealed 144,000 (all, he says) # so [Strong's #430, 40]
+      B 2 Go, and hear. [go (qal), hear [piel]]
+        (center)
+      B′ 3 Hear, and go. [go (qal), hear [piel]]
+    A′ 4 God counted them. [Strong's #430, 40]
+
+    """
+  with_tool(() => {
+    expect run_command("--outline", input: source) == CommandResult { stdout: printed }
+  })
+}
+
 test "two forms of a Greek word are two tags, and make no bracket" with scenarios {
   greek = """
     4aα ὁ λόγος ἐν ἁμαρτίᾳ
