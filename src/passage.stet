@@ -33,6 +33,8 @@ pub table Mistake | message: LogLine {
   early_tags      | "tags: has to come after the numbered line that it describes"
   stray_tags      | "tags: follows a commented-out line, so comment it out too or move the comment"
   note_in_tags    | "a comment needs a row of its own, and a tag can hold # only straight before a digit"
+  cut_number      | "a tag can't hold a comma, so take out the one between digits, or put a space after it to make two tags"
+  cut_brackets    | "a tag can't hold a comma, even inside brackets"
   second_title    | "the passage already has a title"
 }
 

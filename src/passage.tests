@@ -319,7 +319,13 @@ table Glyph    | text: Str   | seen: Str {
   arabic_digit | "٥"         | "0"
   brahmi_digit | "\u{11067}" | "0"
   hash         | "#"         | "#"
-  separator    | ", "        | ", "
+  comma        | ","         | ","
+  arabic_comma | "،"         | ","
+  wide_comma   | "，"        | ","
+  open_round   | "("         | "("
+  close_round  | ")"         | ")"
+  open_square  | "["         | "["
+  close_square | "]"         | "]"
   space        | " "         | " "
   rtl_mark     | "\u{200f}"  | ""
   joiner       | "\u{2060}"  | ""
@@ -331,6 +337,26 @@ fn text_of(glyphs: [Glyph]) -> Text { glyphs.map(glyph => glyph.text).join("") }
 fn mistake_in(glyphs: [Glyph]) -> Mistake? {
   seen = glyphs.map(glyph => glyph.seen).join("")
   if seen.count("#") > seen.count("#0") { return :note_in_tags }
+  if seen.contains("0,0") { return :cut_number }
+  for start in 0..seen.size {
+    if partner_of(seen, start) is some(end) and seen[start..end].has(',') { return :cut_brackets }
+  }
+
+  none
+}
+
+// A bracket is closed at the first place where as many of its kind have been closed as opened.
+fn partner_of(seen: Str, start: Size) -> Size? {
+  (opening, closing) = match seen[start] {
+    '(' => ("(", ")")
+    '[' => ("[", "]")
+    else => return none
+  }
+
+  for end in start + 1..seen.size {
+    if seen[start..end + 1].count(opening) == seen[start..end + 1].count(closing) { return end }
+  }
+
   none
 }
 
@@ -347,7 +373,7 @@ fn expect_tags_as_seen(glyphs: [Glyph]) {
   }
 
   var spellings = Map<Text, Text>()
-  for part in glyphs.split_where(glyph => glyph.seen.starts_with(",")) {
+  for part in glyphs.split_where(glyph => glyph.seen == ",") {
     visible = text_of(part.filter(glyph => glyph.seen != "")).words().list().join(" ")
     if visible != "" {
       _ = spellings.get_or_insert(visible, text_of(part).words().list().join(" "))
@@ -361,10 +387,29 @@ test "a tags: row is read as its writer meant it, or refused" (glyphs: List<Glyp
   expect_tags_as_seen(glyphs)
 }
 
-test "every short tags: row is read as its writer meant it, or refused" {
+fn expect_every_row_as_seen(glyphs: [Glyph], max_size: Size) {
   var rows: List<List<Glyph>> = [[]]
-  for _ in 0..4 {
-    rows = rows.flat_map(row => Glyph.all.map(glyph => row + [glyph]))
+  for _ in 0..max_size {
+    rows = rows.flat_map(row => glyphs.map(glyph => row + [glyph]))
     for row in rows { expect_tags_as_seen(row) }
   }
 }
+
+test "every short tags: row is read as its writer meant it, or refused" {
+  set_time_limit(120s)
+  expect_every_row_as_seen(Glyph.all, 4)
+}
+
+test "brackets that nest, overlap or have no partner are read as their writer meant them" {
+  set_time_limit(120s)
+  expect_every_row_as_seen([:comma, :open_round, :close_round, :open_square, :close_square], 7)
+}
+
+test "no form of comma cuts a number or a pair of brackets" {
+  comma = each(",", "،", "、", "，", "､", "﹐", "﹑", "︐", "︑")
+  expect parse("1 a\ntags: 12\u{200f}{comma}\u{200e}000") fails :bad_row(2, :cut_number)
+  expect parse("1 a\ntags: go [qal{comma} impv]") fails :bad_row(2, :cut_brackets)
+}
+
+// A bracket's partner has to be on its own row.
+expect tags_of("1 a\ntags: (a, b\ntags: c, d)") == [["(a", "b", "c", "d)"]]
