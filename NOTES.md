@@ -23,6 +23,7 @@
 13. The outline has the same letters, indents and bracket tags as the sheet, and turns at the same
     place.
 14. The outline never changes the sheet or the figures, and is printed only with `--outline`.
+15. A tag is never cut at a comma between digits or inside brackets.
 
 ## Other rules that a user would notice
 - Lines stay in the file's order, whatever their numbers are.
@@ -37,6 +38,9 @@
 - An iota subscript is the combining mark U+0345, by itself or as part of a letter such as ᾳ or ᾼ.
   Unicode's free-standing forms aren't: U+1FBE is the letter ι, and U+037A matches only itself.
 - Arabic and CJK commas separate tags too, and a line may have several `tags:` rows.
+- On a `tags:` row, `)` closes the latest `(` that's still open, and `]` the latest `[`, whatever
+  brackets of the other kind are between them. So `(a, b (c)` is two tags, and `[a (b] c, d)` is
+  refused. A row with several mistakes is refused first for a `#`, and then for a comma in a number.
 - Tags on only one line are listed, which shows up misspellings.
 - A parallel is two halves in the same order. Couplets (A A′ B B′) and three or more panels aren't
   searched for.

@@ -50,8 +50,15 @@ follows Unicode's general rules, and not a language's own. So German Maße and M
 while Turkish İman and iman are two.
 
 A comment needs a row of its own. So a `tags:` row is refused if it has a `#`, unless a digit comes
-straight after it, as in `Strong's #430`. Invisible marks are looked past, and a digit may be of any
-script. Wording, titles and comments may hold any `#`.
+straight after it, as in `Strong's #430`.
+
+A tag can't hold a comma. So a `tags:` row is refused if a comma has a digit directly on both sides,
+as in `144,000`. With a space after it, `12, 40` is two tags. The row is also refused if a comma
+stands between a `(` or `[` and the bracket that closes it on that row, as in `go (qal, impv)`. A
+bracket with no partner is an ordinary character, and so is any other kind, such as `{` or `（`.
+
+These rules look past invisible marks, count the digits of any script, and cover the Arabic and CJK
+commas too. Wording, titles and comments may hold any `#` or comma.
 
 To leave a line out, put `#` before it and before its `tags:` rows. Any comment that begins with a
 digit counts as such a line, so a `tags:` row between it and the next numbered line is refused.
@@ -194,7 +201,7 @@ Only tested:
 - That a well-formed file is accepted, that the title is read, that each tag goes to the line above
   it, and that the spellings of a tag are matched.
 - That a repeated number, one that runs into a word and a commented-out line's tags are refused. So
-  is a note on a `tags:` row.
+  is a `tags:` row with a note, or with a comma between digits or inside brackets.
 - Which of several equally good arrangements is drawn.
 - That the sheet shows the headline, scores, brackets, labels, letters, center and arcs that the
   analysis found, that its other lists are right, and that no list has an extra entry. Most of these

@@ -133,6 +133,26 @@ fn check_tags(list: Str) {
   for at, c in seen {
     if c == '#' and not has_digit_at(seen, at + 1) { fail Mistake.note_in_tags }
   }
+
+  for at, c in seen {
+    if is_comma(c) and has_digit_at(seen, at - 1) and has_digit_at(seen, at + 1) {
+      fail Mistake.cut_number
+    }
+  }
+
+  if encloses_comma(seen, '(', ')') or encloses_comma(seen, '[', ']') { fail Mistake.cut_brackets }
+}
+
+// A closing bracket's partner is the latest opening one that's still open, if there is one.
+fn encloses_comma(chars: [Char], opening: Char, closing: Char) -> Bool {
+  var openings = List<Int>(), latest_comma = -1
+  for at, c in chars {
+    if is_comma(c) { latest_comma = at }
+    if c == opening { openings.push(at) }
+    if c == closing and openings.pop() is some(start) and start < latest_comma { return true }
+  }
+
+  false
 }
 
 fn has_digit_at(chars: [Char], at: Int) -> Bool { chars.get(at) is some(c) and unicode.is_digit(c) }
