@@ -180,6 +180,34 @@ test "two forms of a Greek word are two tags, and make no bracket" with scenario
   })
 }
 
+test "a typed apostrophe matches a pasted one, and a transliteration's marks don't" with scenarios {
+  source = """
+    1 On the Lord’s day
+      tags: Lord’s day, ‘al
+    2 he fell on his face,
+      tags: ἐπ' αὐτόν, ʾal
+    3 and a hand was laid on him,
+      tags: ἐπ’ αὐτόν, ʿal
+    4 on the Lord's day.
+      tags: lord's day, 'al
+    """
+  printed = """
+    The mirrored pattern is stronger, and is drawn.
+
+    A 1 On the Lord’s day [Lord’s day]
+      B 2 he fell on his face, [ἐπ' αὐτόν]
+        (center)
+      B′ 3 and a hand was laid on him, [ἐπ' αὐτόν]
+    A′ 4 on the Lord's day. [Lord’s day]
+
+    """
+  with_tool(() => {
+    write_file("old.svg", "{picture} \t\r\n\n")
+    expect run_command("--outline -o old.svg", input: source) == CommandResult { stdout: printed }
+    expect read_file("old.svg") == run_command("", input: source).stdout
+  })
+}
+
 test "saves the sheet that it would print" with scenarios {
   with_tool(() => {
     expect run_command("in -o out.svg") == CommandResult {}
