@@ -294,6 +294,39 @@ test "two Greek words are one tag just when their letters, accents and subscript
   for at, tags in tags_of(file) { expect tags == expected[at] }
 }
 
+// What may be typed in a word that has apostrophes, and what a reader takes it for.
+table Stroke | text: Str          | seen: Str {
+  letter     | "a"                | "a"
+  capital    | "A"                | "a"
+  straight   | "'"                | "apostrophe"
+  curly      | "\u{2019}"         | "apostrophe"
+  marked     | "\u{2019}\u{200e}" | "apostrophe"
+  turned     | "\u{2018}"         | "turned comma"
+  aleph      | "\u{2be}"          | "aleph"
+  ayin       | "\u{2bf}"          | "ayin"
+  modifier   | "\u{2bc}"          | "modifier letter"
+  prime      | "\u{2032}"         | "prime"
+  geresh     | "\u{5f3}"          | "geresh"
+}
+
+test "two words are one tag just when they differ only in case or in ' and ’" (
+  words: List<List<Stroke>>,
+) {
+  pairs = Stroke.all.flat_map(first => Stroke.all.map(second => copy [first, second][..]))
+  var file = "", expected = List<List<Text>>(), spellings = Map<Text, Text>()
+  for at, word in words.filter(word => not word.is_empty()) + pairs {
+    typed = word.map(stroke => stroke.text).join("")
+    file.add("{at} word\ntags: {typed}\n")
+    expected.push([spellings.get_or_insert(word.map(stroke => stroke.seen).join(" "), typed)])
+  }
+
+  for at, tags in tags_of(file) { expect tags == expected[at] }
+}
+
+test "only tags take the two apostrophes for one" {
+  expect parse("1' a'\n1’ a’").lines == [Line("1'", "a'"), Line("1’", "a’")]
+}
+
 test "every letter keeps its iota subscript, and any other is matched by Unicode's rules" {
   for code in 0x21..=0x1ffff {
     c = Char.of(u32(code)) else continue
