@@ -49,6 +49,10 @@ vowel points and iota subscripts themselves count, so ἁμαρτίᾳ and ἁμ
 follows Unicode's general rules, and not a language's own. So German Maße and Masse are one tag,
 while Turkish İman and iman are two.
 
+In tags, `'` and `’` match, so `Lord's day` and `Lord’s day` are one tag, shown as it was first
+spelled. `‘`, `ʾ` and `ʿ` stay distinct from these and from each other, since transliterations
+depend on them.
+
 A comment needs a row of its own. So a `tags:` row is refused if it has a `#`, unless a digit comes
 straight after it, as in `Strong's #430`.
 

@@ -197,11 +197,12 @@ fn holds_word(number: Str) -> Bool {
   }
 }
 
-// Two tags are the same if they look the same, but for case and the size of their spaces.
+// Two tags are the same if they look the same, but for case, the size of their spaces and whether
+// an apostrophe is straight or curly.
 fn tag_key(tag: Str) -> Text {
   // Folding case would turn an iota subscript into the letter ι. No tag holds a comma, so one
   // stands in for it.
-  spelled = unicode.nfd(as_seen(tag)).replace("\u{345}", ",")
+  spelled = unicode.nfd(as_seen(tag)).replace("\u{345}", ",").replace("\u{2019}", "'")
   unicode.name_key(unicode.words(spelled).join(" "))
 }
 

@@ -327,7 +327,7 @@ test "only tags take the two apostrophes for one" {
   expect parse("1' a'\n1’ a’").lines == [Line("1'", "a'"), Line("1’", "a’")]
 }
 
-test "every letter keeps its iota subscript, and any other is matched by Unicode's rules" {
+test "every letter keeps its iota subscript, and any other but ’ is matched by Unicode's rules" {
   for code in 0x21..=0x1ffff {
     c = Char.of(u32(code)) else continue
     if is_invisible(c) { continue }
@@ -338,7 +338,7 @@ test "every letter keeps its iota subscript, and any other is matched by Unicode
         expect tag_key("{c}") != tag_key(parts.replace("\u{345}", other))
       }
     } else {
-      expect tag_key("{c}") == unicode.name_key("{c}")
+      expect tag_key("{c}") == if c == '\u{2019}' { "'" } else { unicode.name_key("{c}") }
     }
   }
 }
