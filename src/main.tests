@@ -208,6 +208,32 @@ test "a typed apostrophe matches a pasted one, and a transliteration's marks don
   })
 }
 
+test "a range is shown on a Hebrew sheet as its lists show it" with scenarios {
+  source = "1–2 שלום\n  tags: אב\n3 שלום\n  tags: אב\n4–5 שלום\n  tags: אב\n"
+  printed = """
+    No pattern: no arrangement scores more than a single echo.
+
+    A 1–2 שלום [אב]
+      3 שלום
+    A′ 4–5 שלום [אב]
+
+    Left out: 2 echoes
+    [אב] 1–2 & 3, 3 & 4–5
+
+    """
+  with_tool(() => {
+    expect run_command("--outline -o ranges.svg", input: source)
+      == CommandResult { stdout: printed }
+    svg = read_file("ranges.svg") else panic("the sheet was saved")
+
+    // Each is beside its line, at an arc's end and in three lists. Between isolating marks, a range
+    // with no letter is read from the left.
+    for range in ["1–2", "4–5"] {
+      expect svg.count(range) == 5 and svg.count("\u{2068}{range}\u{2069}") == 5
+    }
+  })
+}
+
 test "saves the sheet that it would print" with scenarios {
   with_tool(() => {
     expect run_command("in -o out.svg") == CommandResult {}
