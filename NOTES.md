@@ -24,6 +24,7 @@
     place.
 14. The outline never changes the sheet or the figures, and is printed only with `--outline`.
 15. A tag is never cut at a comma between digits or inside brackets.
+16. A line's number looks the same all over its sheet.
 
 ## Other rules that a user would notice
 - Lines stay in the file's order, whatever their numbers are.
@@ -58,6 +59,12 @@
 - The sheet reads the way that most of the wording's letters do. A line, title or list of tags
   keeps its own direction if its first letter and most of its letters read the other way. The
   sheet's own words are always in English.
+- If any line's number isn't ASCII, each number is kept whole by invisible isolating marks. It's read
+  from the left, as `1–2` is, unless its first letter or other character with a direction of its own
+  reads from the right, as in `4ב`.
+- If all the numbers are ASCII, they follow the sheet, so `4.` is shown as `.4` on a right-to-left
+  one. But a number is read from the left if it has a letter, or if it shares a row of some list
+  with a number that has one.
 - In a list of tags, one that reads the other way is kept whole, by invisible isolating marks.
 - Brackets are thinner, and arcs fainter, when they're worth fewer points.
 - `-o` refuses a file that it can't read, and a picture that has anything before its `<svg`. After

@@ -213,7 +213,8 @@ Only tested:
 - That the sheet counts and lists the other centers, and that "No pattern" marks no center.
 - That mirrored brackets don't touch on the page, and that an arc's ends show their lines' numbers.
 - Where the lists' text goes, the indents, that nothing runs off the sheet, and that it's flipped.
-- The direction of each piece of text, which sets the order in which a viewer shows its words.
+- The direction of each piece of text, which sets the order in which a viewer shows its words. That
+  a line's number is read the same way beside its line, at its arcs' ends and in the lists.
 - That no order comes twice when all are tried, which is tested for every size that can occur. That
   draws favor no order, and that the counts repeat, whatever the wording, the tags' names, the lines
   with no echo or the number of cores.

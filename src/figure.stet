@@ -105,6 +105,7 @@ pub fn Plan.draw(
   self,
   study: Study,
   sheet_direction: Direction,
+  isolated: Set<Size>,
   top: Int,
   edit marks: List<Mark>,
 ) -> Int {
@@ -118,14 +119,14 @@ pub fn Plan.draw(
     @draw_bracket(index, bracket, bands, sheet_direction, edit marks)
   }
 
-  @draw_left_out(study, bands, edit marks)
+  @draw_left_out(study, isolated, bands, edit marks)
   for at, line in study.passage.lines {
     invariant spell(passage_rows(marks), written(study.passage.lines[..at]))
     invariant if passage_rows(marks).last() is some(last) {
       at > 0 and last.at.y <= bands[at - 1].last_y()
     }
 
-    captions = @line_captions(line, @places[at].depth, bands[at], sheet_direction)
+    captions = @line_captions(line, isolated.has(at), @places[at].depth, bands[at], sheet_direction)
     marks.append(captions)
   }
 
@@ -136,6 +137,7 @@ pub fn Plan.draw(
 fn Plan.line_captions(
   self,
   line: Line,
+  is_number_isolated: Bool,
   depth: Size,
   band: Band,
   sheet_direction: Direction,
@@ -154,6 +156,7 @@ fn Plan.line_captions(
     text: line.number,
     color: gray,
     align: :end,
+    is_isolated: is_number_isolated,
   }))
 
   x = @wording_start + depth * indent
@@ -296,7 +299,13 @@ fn Plan.draw_turn(self, study: Study, turn: Turn, bands: [Band], edit marks: Lis
   marks.push(:caption(Caption { style: :landmark, at, text, color: center_color }))
 }
 
-fn Plan.draw_left_out(self, study: Study, bands: [Band], edit marks: List<Mark>) {
+fn Plan.draw_left_out(
+  self,
+  study: Study,
+  isolated: Set<Size>,
+  bands: [Band],
+  edit marks: List<Mark>,
+) {
   claim passage_rows(marks) == passage_rows(old marks)
 
   var touched = Set<Size>()
@@ -313,6 +322,14 @@ fn Plan.draw_left_out(self, study: Study, bands: [Band], edit marks: List<Mark>)
   for line in touched {
     at = Point { x: @arcs_start - gap / 2, y: bands[line].y }
     text = study.passage.lines[line].number
-    marks.push(:caption(Caption { style: :arc_end, at, text, color: gray, align: :end }))
+    is_isolated = isolated.has(line)
+    marks.push(:caption(Caption {
+      style: :arc_end,
+      at,
+      text,
+      color: gray,
+      align: :end,
+      is_isolated,
+    }))
   }
 }

@@ -1,4 +1,5 @@
-// Words the sheet's lists of echoes.
+// Words the sheet's lists of echoes, and decides how the whole sheet shows its lines' numbers.
+import ./directions { Direction }
 import ./echoes { Echo }
 import ./passage { Line }
 import ./study { Study }
@@ -9,33 +10,37 @@ pub data Row { tags: Text, points: Text, pairs: List<Text> }
 pub data Listing { heading: Text, rows: List<Row> }
 
 // The echoes that aren't brackets, from the heaviest down.
-pub fn left_out(study: Study) -> Listing {
+pub fn left_out(study: Study, isolated: Set<Size>) -> Listing {
   claim result.heading.starts_with("Left out")
-  claim every echo in study.left_out { result.shows(study.passage.lines, echo) }
+  claim every echo in study.left_out { result.shows(study.passage.lines, isolated, echo) }
 
   heaviest_first = study.left_out.sorted_by(echo => -echo.points)
-  Listing.new("Left out of it (dashed arcs)", heaviest_first, study.passage.lines)
+  Listing.new("Left out of it (dashed arcs)", heaviest_first, study.passage.lines, isolated)
 }
 
-pub fn Listing.new(name: Str, listed: [Echo], lines: [Line]) -> Listing {
+pub fn Listing.new(name: Str, listed: [Echo], lines: [Line], isolated: Set<Size>) -> Listing {
   claim result.heading.starts_with(name)
-  claim every echo in listed { result.shows(lines, echo) }
+  claim every echo in listed { result.shows(lines, isolated, echo) }
 
-  numbers = listed_numbers(lines)
-  groups = listed.group_by(echo => (echo.tags, echo.points))
+  numbers = listed_numbers(lines, isolated)
+  groups = by_row(listed)
   var rows = List<Row>()
   for key, group in groups {
     invariant every echo in listed {
-      _rest.has((echo.tags, echo.points)) or any row in rows { row.shows(lines, echo) }
+      _rest.has((echo.tags, echo.points)) or any row in rows { row.shows(lines, isolated, echo) }
     }
 
     row = Row.new(key.0, key.1, group, numbers)
-    prove every echo in group { row.shows(lines, echo) }
+    prove every echo in group { row.shows(lines, isolated, echo) }
     rows.push(row)
   }
 
   count = if listed.is_empty() { "none" } else { listed.size.with_noun("echo", "echoes") }
   Listing { heading: "{name}: {count}", rows }
+}
+
+fn by_row(listed: [Echo]) -> Map<(List<Text>, Int), List<Echo>> {
+  listed.group_by(echo => (echo.tags, echo.points))
 }
 
 fn Row.new(tags: [Text], points: Int, group: [Echo], numbers: [Text]) -> Row {
@@ -47,21 +52,65 @@ fn Row.new(tags: [Text], points: Int, group: [Echo], numbers: [Text]) -> Row {
 }
 
 // The other centers' line numbers. They aren't grouped by their tags, so that they stay in order.
-pub fn other_centers(study: Study) -> Text {
-  numbers = listed_numbers(study.passage.lines)
+pub fn other_centers(study: Study, isolated: Set<Size>) -> Text {
+  numbers = listed_numbers(study.passage.lines, isolated)
   study.other_centers()
     .map(echo => pair_text(numbers[echo.pair.first], numbers[echo.pair.second]))
     .join(",  ")
 }
 
-// Numbers such as 3a and 4ב would be shuffled with their neighbors in a list, unless each is put
-// between Unicode's isolating marks.
-fn listed_numbers(lines: [Line]) -> List<Text> {
-  claim result.size == lines.size
-  claim every at in 0..lines.size { result[at].bytes == label(lines, at) }
+// The lines whose numbers go between Unicode's isolating marks, wherever the sheet shows them.
+pub fn isolated_lines(study: Study, sheet: Direction) -> Set<Size> {
+  spec is_plain = every line in study.passage.lines { line.number.is_ascii() }
+  claim if not is_plain {
+    every at in 0..study.passage.lines.size { result.has(at) }
+  }
 
-  is_plain = lines.all(line => line.number.is_ascii())
-  lines.map(line => if is_plain { line.number } else { "\u{2068}{line.number}\u{2069}" })
+  claim if is_plain and sheet == :ltr { result.is_empty() }
+
+  lines = study.passage.lines
+
+  // Numbers such as 3a and 4ב would be shuffled with their neighbors in a list.
+  if not lines.all(line => line.number.is_ascii()) {
+    return Set.of(List.filled_by(lines.size, at => at))
+  }
+
+  // ASCII numbers follow the sheet, but one with a letter has its whole row read from the left. The
+  // others in that row then have to be read that way in every other place too.
+  var isolated = Set<Size>()
+  if sheet is :ltr or not lines.any(line => turns_with_its_row(line.number)) { return isolated }
+  rows = by_row(study.chosen.brackets).values()
+    + by_row(study.left_out).values()
+    + by_row(study.other.brackets).values()
+    + [study.other_centers()]
+  for row in rows {
+    listed: List<Size> = row.flat_map(echo => [echo.pair.first, echo.pair.second])
+    if listed.any(at => has_letter(lines[at].number)) {
+      isolated.extend(listed.filter(at => turns_with_its_row(lines[at].number)))
+    }
+  }
+
+  isolated
+}
+
+// In a row that's read from the right, the ASCII number 4. is shown as .4, while 9:6-7 stays whole.
+fn turns_with_its_row(number: Str) -> Bool {
+  not has_letter(number)
+    and number.split_in(ascii_set("+,-./:"))
+      .any(part => part.is_empty() or not part.bytes.all(byte => byte.is_digit()))
+}
+
+fn has_letter(number: Str) -> Bool { number.bytes.any(byte => byte.is_letter()) }
+
+fn listed_numbers(lines: [Line], isolated: Set<Size>) -> List<Text> {
+  claim result.size == lines.size
+  claim every at in 0..lines.size { result[at].bytes == label(lines, isolated, at) }
+
+  List.filled_by(lines.size, at => if isolated.has(at) {
+    directions.isolate(lines[at].number)
+  } else {
+    lines[at].number
+  })
 }
 
 // The spaces are no-break ones, to keep a pair on one row.
@@ -69,22 +118,25 @@ fn pair_text(first: Str, second: Str) -> Text { "{first}\u{a0}&\u{a0}{second}" }
 
 // The rest of this file says what a list shows, for the claims.
 
-pub spec fn Listing.shows(self, lines: [Line], echo: Echo) -> Bool {
-  any row in @rows { row.shows(lines, echo) }
+pub spec fn Listing.shows(self, lines: [Line], isolated: Set<Size>, echo: Echo) -> Bool {
+  any row in @rows { row.shows(lines, isolated, echo) }
 }
 
 // The row has the echo's tags, its points and its two lines' numbers.
-spec fn Row.shows(self, lines: [Line], echo: Echo) -> Bool {
+spec fn Row.shows(self, lines: [Line], isolated: Set<Size>, echo: Echo) -> Bool {
   @tags.bytes == echo.tags.join(", ")
     and (decimal_with_commas(echo.points) + " point").is_prefix_of(@points.bytes)
     and any pair in @pairs {
-      pair.bytes == label(lines, echo.pair.first) + "\u{a0}&\u{a0}" + label(lines, echo.pair.second)
+      pair.bytes
+        == label(lines, isolated, echo.pair.first)
+          + "\u{a0}&\u{a0}"
+          + label(lines, isolated, echo.pair.second)
     }
 }
 
-spec fn label(lines: [Line], at: Int) -> [u8] {
+spec fn label(lines: [Line], isolated: Set<Size>, at: Size) -> [u8] {
   line = lines.get(at) else return []
-  if every other in lines { other.number.is_ascii() } { return line.number.bytes }
+  if not isolated.has(at) { return line.number.bytes }
   "\u{2068}".bytes + line.number.bytes + "\u{2069}"
 }
 

@@ -226,10 +226,10 @@ test "a range is shown on a Hebrew sheet as its lists show it" with scenarios {
       == CommandResult { stdout: printed }
     svg = read_file("ranges.svg") else panic("the sheet was saved")
 
-    // Each is beside its line, at an arc's end and in three lists. Between isolating marks, a range
-    // with no letter is read from the left.
-    for range in ["1–2", "4–5"] {
-      expect svg.count(range) == 5 and svg.count("\u{2068}{range}\u{2069}") == 5
+    // Each is beside its line, at an arc's end and in two or three lists. Between isolating marks,
+    // a range with no letter is read from the left.
+    for (range, places) in [("1–2", 5), ("4–5", 4)] {
+      expect svg.count(range) == places and svg.count("\u{2068}{range}\u{2069}") == places
     }
   })
 }

@@ -28,18 +28,24 @@ pub fn draw(study: Study, wanted: Direction? = none, trial: Trial? = none) -> Dr
   claim go_down(passage_rows(result.marks))
 
   // The list of left-out echoes is on the sheet whole, under its heading.
-  claim if study.left_out.size > 0 { has_text(result.marks, lists.left_out(study).printed()) }
+  claim if study.left_out.size > 0 {
+    has_text(
+      result.marks,
+      lists.left_out(study, lists.isolated_lines(study, result.direction)).printed(),
+    )
+  }
 
   direction = wanted else directions.of_passage(study.passage.lines.map(line => line.wording))
+  isolated = lists.isolated_lines(study, direction)
   title = study.passage.title else "Passage structure"
   plan = figure.Plan.new(study, margin)
   var page = Page { direction, content_width: max(plan.end - margin, min_content_width) }
   page.add_paragraph(:title, title, ink)
   page.add_comparison(study, trial)
   page.add_rule()
-  page.y = plan.draw(study, direction, page.y, edit page.marks)
+  page.y = plan.draw(study, direction, isolated, page.y, edit page.marks)
   page.add_rule()
-  page.add_lists(study)
+  page.add_lists(study, isolated)
   if trial is some(:tested(tally)) { page.add_chart(tally) }
   page.add_scoring_note()
   Drawing {
@@ -109,19 +115,21 @@ fn Page.add_bar(edit self, study: Study, arrangement: Arrangement, color: Str) {
   @y = @add_last_column(:note, score, bar_start + bar_width + 10, ink)
 }
 
-fn Page.add_lists(edit self, study: Study) {
-  claim if study.left_out.size > 0 { has_text(@marks, lists.left_out(study).printed()) }
+fn Page.add_lists(edit self, study: Study, isolated: Set<Size>) {
+  claim if study.left_out.size > 0 { has_text(@marks, lists.left_out(study, isolated).printed()) }
   claim passage_rows(@marks) == passage_rows(old @marks)
 
   if study.echo_count() > 0 {
     lines = study.passage.lines
-    @add_list(Listing("In the {study.chosen.shape.name} pattern", study.chosen.brackets, lines))
+    @add_list(
+      Listing("In the {study.chosen.shape.name} pattern", study.chosen.brackets, lines, isolated)
+    )
     spec start = all_text(@marks).size
-    @add_list(lists.left_out(study))
-    @add_other_centers(study)
+    @add_list(lists.left_out(study, isolated))
+    @add_other_centers(study, isolated)
     other_name = "For comparison, the best {study.other.shape.name} pattern"
-    @add_list(Listing(other_name, study.other.brackets, lines))
-    prove appears_at(all_text(@marks), lists.left_out(study).printed(), start)
+    @add_list(Listing(other_name, study.other.brackets, lines, isolated))
+    prove appears_at(all_text(@marks), lists.left_out(study, isolated).printed(), start)
   }
 
   lone_tags = study.lone_tags()
@@ -178,13 +186,13 @@ fn Page.add_list(edit self, listing: Listing) {
   @y += 14
 }
 
-fn Page.add_other_centers(edit self, study: Study) {
+fn Page.add_other_centers(edit self, study: Study, isolated: Set<Size>) {
   claim passage_rows(@marks) == passage_rows(old @marks)
   claim all_text(old @marks).is_prefix_of(all_text(@marks))
 
   if study.other_centers().is_empty() { return }
   @add_paragraph(:heading, "Other centers, by innermost bracket", ink)
-  @add_paragraph(:listed_lines, lists.other_centers(study), ink)
+  @add_paragraph(:listed_lines, lists.other_centers(study, isolated), ink)
   @y += 14
 }
 
