@@ -1,9 +1,10 @@
 # Notes
 
 ## Open questions about the spec
-- Should `--outline` list the left-out echoes and the other centers? Its ticket's layout has no place
-  for them, but doesn't lift rules 4 and 9, and none of its cases has any. So an outline ends with
-  them when there are some. To drop them, say that those two rules are only about the sheet.
+- Should the wide brackets of Chinese and Japanese count for rule 15? Only `(` and `[` were named, so
+  `行（qal，impv）` is still read as two tags.
+- Should `4.` always be read from the left on a right-to-left sheet? Numbers were to stay as the lists
+  showed them, so one sheet can have both `.4` and `1.`, by the rule on ASCII numbers below.
 
 ## Rules that must always hold
 1. My passage's wording and line order never change.
@@ -47,8 +48,9 @@
   searched for.
 - A passage has one mirror. The echoes of a second one are listed as left out.
 - Of equally good arrangements, the one that turns nearest the middle of the passage is drawn. Then
-  the earlier turn is preferred, earlier lines, and a mirror's wider brackets. Such ties are only
-  announced if a center is marked and they'd give it another innermost bracket.
+  the earlier turn is preferred, earlier lines, and a mirror's wider brackets. In breaking a tie, a
+  parallel may turn in any gap between its halves, and not just where its second half is marked.
+  Such ties are only announced if a center is marked and they'd give it another innermost bracket.
 - Other centers are listed in the file's order, by first line and then second. A mirror that's drawn
   by request has them too, even if it's just one bracket.
 - If neither shape beats a single echo, that bracket is drawn and the sheet says "No pattern", even
@@ -78,7 +80,7 @@
   order got. Grouped scores fall in equal ranges, counted from the drawn pattern's points, and a bar
   is labeled with the lowest and highest score that's in it.
 - With `-o /dev/stdout`, the sheet is printed first, and then the figures or the outline.
-- The outline's left-out echoes and other centers are in the sheet's order. It doesn't list the
+- The outline has the left-out echoes and other centers, in the sheet's order. It doesn't list the
   weaker pattern, or the tags on only one line.
 - Direction marks that I typed in a title, number, wording or tag stay in the outline.
 - `--outline` with `--counts` is refused before the passage is read or anything is saved.

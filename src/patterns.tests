@@ -32,6 +32,11 @@ test "a tie goes to the split nearest the middle, and then to the widest bracket
   expect summary(". a a . . a", :mirrored) == "60: 2-6"
 }
 
+test "in breaking a tie, a parallel may turn in any gap between its halves" {
+  expect summary("a b c a b c a b c", :parallel) == "180: 1-7 2-8 3-9"
+  expect summary("a b c d e f d e f a b c", :parallel) == "360: 1-10 2-11 3-12"
+}
+
 // Whether the lines spell out the shape. The first lines of the brackets, followed by their second
 // lines (backward for a mirror), have to be in the passage's order.
 fn spells(shape: Shape, brackets: [Echo]) -> Bool {
