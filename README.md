@@ -38,7 +38,10 @@ A passage is a UTF-8 text file:
         tags: sabbath
 
 A line's number starts with a digit, and can't be used twice. The rest of its row is the wording, in
-which no character is special. The title and the tags are optional.
+which no character is special. The title and the tags are optional. Lines stay in the file's order,
+whatever their numbers are. A line may have several `tags:` rows, and Arabic, Chinese and Japanese
+commas separate tags too. The sheet lists the tags that are on only one line, which shows up
+misspellings.
 
 A number with two letters in a row is refused, so that `1In the beginning` doesn't lose its first
 word. The exception is a Latin letter and then a Greek one, as in `4aα`. A word of one letter can't
@@ -72,15 +75,19 @@ An echo is two lines that share a tag. Each shared tag earns it 120 points, divi
 other lines with that tag and rounded up: 120 for a tag on two lines, 60 on three, 40 on four. A
 pattern scores the sum of its brackets, and a line is in at most one bracket.
 
+A passage has one pattern. A parallel is two halves in the same order, so couplets (A A′ B B′) and
+three or more panels aren't searched for, and the echoes of a second mirror are listed as left out.
+
 If the best mirrors don't all have the same innermost bracket, a sheet that marks a center says how
-many score equally, and lists the others. A "No pattern" sheet marks no center or second half.
+many score equally, and lists the others. Other ties aren't announced. A "No pattern" sheet marks no
+center or second half.
 
 The time grows with the cube of the number of lines. 1,000 lines take about a second, and 3,000
 about 25 seconds.
 
 ## The outline as plain text
-`--outline` prints a short text in place of the sheet, without the points or the chart. For the
-passage above, it's:
+`--outline` prints a short text in place of the sheet, without the points, the weaker pattern, the
+tags on only one line or the chart. For the passage above, it's:
 
     Mark 2:27
     The mirrored pattern is stronger, and is drawn.
