@@ -1,10 +1,12 @@
 import ./model { Rewriting }
-import ./passage { Passage }
 import ./patterns { Shape }
-import ./samples { Scheme, generated_lines, lines_of, study_of, with_long_tags, with_own_numbers }
+import ./samples {
+  Scheme, generated_lines, lines_of, study_of, study_of_lines, tagged_line, with_long_tags,
+  with_own_numbers,
+}
 
 fn trial_of(lines: [Line], limit: Limit, wanted: Shape? = none) -> Trial {
-  Trial.new(Study.new(Passage { title: none, lines }, wanted), limit)
+  Trial.new(study_of_lines(lines, wanted), limit)
 }
 
 fn tally_of(scheme: Str, limit: Limit = 10_000, wanted: Shape? = none) -> Tally {
@@ -76,11 +78,8 @@ test "wording, numbers, tags' names and lines with no echo change no count" (
   gaps: Gaps,
 ) {
   lines = generated_lines(scheme)
-  var changed = with_long_tags(lines).map(line => {
-    var reworded = Line(line.number, "שלום")
-    for tag in line.tags.reversed() { reworded.add_tag(tag) }
-    reworded
-  })
+  var changed =
+    with_long_tags(lines).map(line => tagged_line(line.number, "שלום", line.tags.reversed()))
 
   for index, gap in gaps {
     var extra = Line("0", "no echo")

@@ -1,10 +1,9 @@
-import ./passage { Passage }
+import ./samples { study_of_lines, tagged_line }
 
 // The lines all share a tag, and their numbers are as a right-to-left sheet lists them.
 fn listed(numbers: [Str]) -> List<Text> {
-  var lines = numbers.map(number => Line(number, "א"))
-  for edit line in lines { line.add_tag("a") }
-  listed_numbers(lines, isolated_lines(Study.new(Passage { title: none, lines }, none), :rtl))
+  lines = numbers.map(number => tagged_line(number, "א", ["a"]))
+  listed_numbers(lines, isolated_lines(study_of_lines(lines), :rtl))
 }
 
 expect listed(["2א"]) == ["\u{2068}2א\u{2069}"]

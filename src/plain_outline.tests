@@ -1,9 +1,11 @@
 import ./directions { Direction }
 import ./drawing { Caption, Drawing, Style }
 import ./model { Link }
-import ./passage { Line, Passage }
+import ./passage { Line }
 import ./patterns { Shape }
-import ./samples { Scheme, generated_lines, lines_of, study_of, with_long_tags, with_own_numbers }
+import ./samples {
+  Scheme, generated_lines, lines_of, study_of, study_of_lines, with_long_tags, with_own_numbers,
+}
 
 // The rows under the headline, up to the next blank one.
 fn passage_rows(study: Study) -> List<Text> {
@@ -45,7 +47,8 @@ fn captions(drawn: Drawing, style: Style) -> List<Caption> {
   })
 }
 
-// Retypes a sheet by the ticket's rules, going only by its captions and where they are.
+// Retypes a sheet as a reader would, going only by its captions and where they are. The rows are in
+// the form that README.md shows for the outline, with two spaces for each step of a line's indent.
 fn retyped(drawn: Drawing) -> List<Text> {
   wordings = captions(drawn, :wording)
   margin = wordings[0].at.x
@@ -80,7 +83,7 @@ test "the outline has the sheet's letters, indents, tags and turn" (
   direction: Direction?,
 ) {
   lines = with_own_numbers(with_long_tags(generated_lines(scheme)))
-  study = Study.new(Passage { title: none, lines }, wanted)
+  study = study_of_lines(lines, wanted)
   expect passage_rows(study) == retyped(sheet.draw(study, direction))
 }
 
@@ -93,7 +96,7 @@ test "every small passage has its sheet's outline" {
 }
 
 test "the letters go on past Z, and the indents with them" {
-  wings: List<Text> = List.filled_by(27, at => "{Char.of(u32(0x4e00 + at)) else '.'}")
+  wings = samples.distinct_tags(27)
   study = study_of((wings + wings.reversed()).join(" "))
   expect passage_rows(study)[26..29] == [
     "{" ".repeat(52)}AA 27 line 27 [{wings[26]}]",
@@ -140,7 +143,7 @@ fn expect_ending_as_modeled(lines: [Line], wanted: Shape?) {
     expected.push("{count}\nOther centers, by innermost bracket: {pairs_of(centers, lines)}")
   }
 
-  expect ending(Study.new(Passage { title: none, lines }, wanted)) == expected
+  expect ending(study_of_lines(lines, wanted)) == expected
 }
 
 test "it ends with the left-out echoes and the other centers, and no more" (

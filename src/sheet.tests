@@ -1,12 +1,12 @@
 import ./model { Link }
 import ./orders
-import ./passage { Line, Passage }
+import ./passage { Line }
 import ./patterns { Shape }
-import ./samples { Scheme, generated_lines, lines_of, with_long_tags, with_own_numbers }
-
-fn sheet_of(lines: [Line], wanted: Shape? = none) -> Drawing {
-  draw(Study.new(Passage { title: none, lines }, wanted))
+import ./samples {
+  Scheme, generated_lines, lines_of, study_of_lines, tagged_line, with_long_tags, with_own_numbers,
 }
+
+fn sheet_of(lines: [Line], wanted: Shape? = none) -> Drawing { draw(study_of_lines(lines, wanted)) }
 
 fn Drawing.captions(self, style: Style) -> List<Caption> {
   @marks.filter_map(mark => if mark is :caption(caption) and caption.style == style {
@@ -36,12 +36,8 @@ test "nothing runs off the sheet, and the wording stays clear of the arcs" (
   shape: Shape,
   word_count: u8,
 ) {
-  lines = with_long_tags(generated_lines(scheme)).map(line => {
-    var longer = Line(line.number, "word ".repeat(word_count) + "end")
-    for tag in line.tags { longer.add_tag(tag) }
-    longer
-  })
-
+  lines = with_long_tags(generated_lines(scheme))
+    .map(line => tagged_line(line.number, "word ".repeat(word_count) + "end", line.tags))
   sheet = sheet_of(lines, shape)
   arc_ends = sheet.captions(:arc_end).map(end => end.at.x - Style.arc_end.width(end.text))
   for row in sheet.captions(:wording) {
@@ -94,8 +90,7 @@ test "each arm of a bracket names the tags that both of its lines carry" (
 ) {
   lines = generated_lines(scheme)
   sheet = sheet_of(lines, shape)
-  expect sheet.brackets().size
-    == Study.new(Passage { title: none, lines }, shape).chosen.brackets.size
+  expect sheet.brackets().size == study_of_lines(lines, shape).chosen.brackets.size
   for bracket in sheet.brackets() {
     [top, _, _, bottom] = bracket.points else panic("a bracket has four corners")
     shared =
@@ -221,7 +216,7 @@ fn expect_apart(brackets: [Stroke]) {
 type Depth = Int where 0 <= it <= 40
 
 test "no two brackets of a mirror touch, however deep it is" (depth: Depth, core: Scheme) {
-  wings: List<Text> = List.filled_by(depth, at => "{Char.of(u32(0x4e00 + at)) else '.'}")
+  wings = samples.distinct_tags(depth)
   words: List<Text> = wings + core.map(tagging => "{tagging.letters}") + wings.reversed()
   brackets = sheet_of(with_long_tags(lines_of(words.join(" "))), :mirrored).brackets()
   expect brackets.size >= depth
@@ -318,7 +313,7 @@ test "every small passage names the centers that the notes give" {
 
 test "a long list of centers wraps, and loses none" {
   // Any one of the 40 couplets can be the center.
-  scheme = List.filled_by(40, at => "{Char.of(u32(0x4e00 + at)) else '.'} ".repeat(2)).join("")
+  scheme = samples.distinct_tags(40).map(tag => "{tag} ".repeat(2)).join("")
   sheet = sheet_of(lines_of("x {scheme} x"))
   expect sheet.texts(:note)[4] == "This center is one of 40 that score equally."
   expected: List<Text> = List.filled_by(40, at => "{2 * at + 2} & {2 * at + 3}")
@@ -348,7 +343,7 @@ test "every small passage gets the verdict that the notes give" {
   wanted: Shape? = each(none, :mirrored, :parallel)
   for scheme in samples.small_schemes() {
     lines = lines_of(scheme)
-    study = Study.new(Passage { title: none, lines }, wanted)
+    study = study_of_lines(lines, wanted)
     expect headline(study) == model.outcome(lines, wanted).headline
   }
 }
@@ -464,11 +459,12 @@ test "a sentence is read its own way in every row, whatever it quotes and wherev
   (word, quoted) = if own is :ltr { ("covenant", "ברית") } else { ("בראשית", "logos") }
   sentence =
     word + quotes.map(is_quote => if is_quote { " {quoted} {word}" } else { " {word}" }).join("")
-  var lines = [Line("1", sentence), Line("2", sentence)]
-  for edit line in lines { line.add_tag(sentence) }
-  lines[0].add_tag("{sentence} {word}")
+  lines = [
+    tagged_line("1", sentence, [sentence, "{sentence} {word}"]),
+    tagged_line("2", sentence, [sentence]),
+  ]
 
-  svg = draw(Study.new(Passage { title: sentence, lines }, none), sheet_direction).svg()
+  svg = draw(study_of_lines(lines, title: sentence), sheet_direction).svg()
   rows = svg.lines()
     .filter(row => row.starts_with("<text") and (row.contains(word) or row.contains(quoted)))
   for style in [Style.title, :wording, :tag, :listed_tags] {
@@ -498,12 +494,9 @@ test "no tag can be shuffled with its neighbors, wherever tags are listed" (
   sheet_direction: Direction,
   are_shared: Bool,
 ) {
-  var line = Line("1", "a")
-  for tag in tags { line.add_tag(tag.text) }
+  line = tagged_line("1", "a", tags.map(tag => "{tag.text}"))
   lines = [line, if are_shared { line } else { Line("2", "b") }]
-  for element in draw(Study.new(Passage { title: none, lines }, none), sheet_direction)
-      .svg()
-      .lines() {
+  for element in draw(study_of_lines(lines), sheet_direction).svg().lines() {
     (attributes, some(rest)) = element.cut('>') else continue
     text = rest.trim_suffix("</text>")
     if not ["manna", "days", "מן", "יום"].any(word => text.contains(word)) { continue }
@@ -559,12 +552,11 @@ fn sightings_in(svg: Str) -> List<Sighting> {
 
 fn expect_numbers_alike(tagged: [Line], endings: [Ending], direction: Direction, wanted: Shape?) {
   lines = List.filled_by(tagged.size, at => {
-    var line = Line("{at + 1}{endings[at % endings.size].text}", "word")
-    for tag in tagged[at].tags { line.add_tag(tag) }
-    line
+    number = "{at + 1}{endings[at % endings.size].text}"
+    tagged_line(number, "word", tagged[at].tags)
   })
 
-  study = Study.new(Passage { title: none, lines }, wanted)
+  study = study_of_lines(lines, wanted)
   sightings = sightings_in(draw(study, direction).svg())
   expect sightings.all(seen => lines.any(line => line.number == seen.number))
   for at, line in lines {
@@ -701,13 +693,13 @@ test "a list's row that wraps loses no pair, and splits none" {
 }
 
 test "the title and the tags on only one line are shown" {
-  sheet = draw(Study.new(Passage { title: "Amos 5", lines: lines_of("ax b y a") }, none))
+  sheet = draw(study_of_lines(lines_of("ax b y a"), title: "Amos 5"))
   expect sheet.title == "Amos 5" and sheet.texts(:title) == ["Amos 5"]
   expect sheet.texts(:listed_tags).has("x, b, y")
 }
 
 fn tested_sheet(lines: [Line], wanted: Shape? = none, limit: orders.Limit = 30) -> Drawing {
-  study = Study.new(Passage { title: none, lines }, wanted)
+  study = study_of_lines(lines, wanted)
   draw(study, trial: Trial.new(study, limit))
 }
 
@@ -783,7 +775,7 @@ fn figures_in(text: Str) -> List<Int> {
 }
 
 fn expect_charted(lines: [Line], wanted: Shape?, limit: orders.Limit) {
-  study = Study.new(Passage { title: none, lines }, wanted)
+  study = study_of_lines(lines, wanted)
   :tested(tally) = Trial.new(study, limit) else return
   sheet = tested_sheet(lines, wanted, limit)
   rows = sheet.chart()

@@ -1,6 +1,6 @@
 import ./model { Link }
 import ./passage { Line }
-import ./samples { Scheme, generated_lines, lines_of, study_of }
+import ./samples { Scheme, generated_lines, lines_of, study_of, study_of_lines }
 
 expect study_of("a b c b a").verdict() == :stronger(:mirrored)
 expect study_of("a b c a b").verdict() == :stronger(:parallel)
@@ -42,7 +42,7 @@ fn as_links(found: [Echo]) -> List<Link> {
 }
 
 fn expect_as_modeled(lines: [Line], wanted: Shape?) {
-  study = Study.new(Passage { title: none, lines }, wanted)
+  study = study_of_lines(lines, wanted)
   expected = model.outcome(lines, wanted)
   expect study.chosen.shape == expected.shape
   expect as_links(study.chosen.brackets) == expected.drawn
