@@ -1,11 +1,12 @@
 import ./directions { Direction }
-import ./drawing { Caption, Drawing, Style }
+import ./drawing { Drawing }
 import ./model { Link }
 import ./passage { Line }
 import ./patterns { Shape }
 import ./samples {
   Scheme, generated_lines, lines_of, study_of, study_of_lines, with_long_tags, with_own_numbers,
 }
+import ./views { View }
 
 // The rows under the headline, up to the next blank one.
 fn passage_rows(study: Study) -> List<Text> {
@@ -39,24 +40,17 @@ test "a mirror of one bracket has a center if it's drawn by request, but not if 
     == ["A 1 line 1 [a]", "  2 line 2", "A′ 3 line 3 [a]"]
 }
 
-fn captions(drawn: Drawing, style: Style) -> List<Caption> {
-  drawn.marks.filter_map(mark => if mark is :caption(caption) and caption.style == style {
-    caption
-  } else {
-    none
-  })
-}
-
 // Retypes a sheet as a reader would, going only by its captions and where they are. The rows are in
 // the form that README.md shows for the outline, with two spaces for each step of a line's indent.
 fn retyped(drawn: Drawing) -> List<Text> {
-  wordings = captions(drawn, :wording)
+  view = View { drawing: drawn }
+  wordings = view.captions(:wording)
   margin = wordings[0].at.x
-  numbers = captions(drawn, :number)
+  numbers = view.captions(:number)
   var rows = List<Text>(), above = 0, depth = 0
   for at, number in numbers {
     y = number.at.y
-    if captions(drawn, :landmark).first_where(found => above < found.at.y <= y) is some(landmark) {
+    if view.captions(:landmark).first_where(found => above < found.at.y <= y) is some(landmark) {
       steps = if landmark.text == "center" { depth + 1 } else { 0 }
       rows.push("{"  ".repeat(steps)}({landmark.text})")
     }
@@ -65,8 +59,8 @@ fn retyped(drawn: Drawing) -> List<Text> {
     wording = wordings.filter(row => y <= row.at.y < below)
     depth = (wording[0].at.x - margin) / 30
     var row = "{number.text} {wording.map(part => part.text).join("")}"
-    if captions(drawn, :letter).first_where(found => found.at.y == y) is some(letter) {
-      tags = captions(drawn, :tag).filter(label => above < label.at.y < y)
+    if view.captions(:letter).first_where(found => found.at.y == y) is some(letter) {
+      tags = view.captions(:tag).filter(label => above < label.at.y < y)
       row = "{letter.text} {row} [{tags.map(label => label.text).join("")}]"
     }
 

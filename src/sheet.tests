@@ -5,18 +5,7 @@ import ./patterns { Shape }
 import ./samples {
   Scheme, generated_lines, lines_of, study_of_lines, tagged_line, with_long_tags, with_own_numbers,
 }
-
-fn sheet_of(lines: [Line], wanted: Shape? = none) -> Drawing { draw(study_of_lines(lines, wanted)) }
-
-fn Drawing.captions(self, style: Style) -> List<Caption> {
-  @marks.filter_map(mark => if mark is :caption(caption) and caption.style == style {
-    caption
-  } else {
-    none
-  })
-}
-
-fn Drawing.texts(self, style: Style) -> List<Text> { @captions(style).map(caption => caption.text) }
+import ./views { View, sheet_of, tested_sheet }
 
 test "the wording goes down the sheet unchanged and in order" (wordings: List<Text>) {
   var lines = List<Line>()
@@ -41,11 +30,11 @@ test "nothing runs off the sheet, and the wording stays clear of the arcs" (
   sheet = sheet_of(lines, shape)
   arc_ends = sheet.captions(:arc_end).map(end => end.at.x - Style.arc_end.width(end.text))
   for row in sheet.captions(:wording) {
-    expect row.at.x + Style.wording.width(row.text) <= (arc_ends.min() else sheet.width)
+    expect row.at.x + Style.wording.width(row.text) <= (arc_ends.min() else sheet.drawing.width)
   }
 
-  for mark in sheet.marks {
-    if mark is :arc(arc) { expect arc.top.x + arc.bulge < sheet.width }
+  for mark in sheet.drawing.marks {
+    if mark is :arc(arc) { expect arc.top.x + arc.bulge < sheet.drawing.width }
     :caption(Caption { style, at, text, align, .. }) = mark else continue
     width = style.width(text.trim_end())
     start = match align {
@@ -54,34 +43,13 @@ test "nothing runs off the sheet, and the wording stays clear of the arcs" (
       :end => at.x - width
     }
 
-    expect 0 < start and start + width < sheet.width and 0 < at.y < sheet.height
+    expect 0 < start and start + width < sheet.drawing.width and 0 < at.y < sheet.drawing.height
   }
 }
 
 test "markup in the wording is shown as text" {
   svg = sheet_of([Line("1", "<script>a &  b")]).svg()
   expect svg.contains(">&lt;script&gt;a &amp;  b</text>")
-}
-
-fn Drawing.brackets(self) -> List<Stroke> {
-  @marks.filter_map(mark => if mark is :stroke(stroke) and stroke.class == "bracket" {
-    stroke
-  } else {
-    none
-  })
-}
-
-fn Drawing.panels(self, class: Str) -> List<Panel> {
-  @marks.filter_map(mark => if mark is :panel(panel) and panel.class == class {
-    panel
-  } else {
-    none
-  })
-}
-
-// The position of the line whose number is level with `y`.
-fn Drawing.line_at(self, y: Int) -> Int {
-  @captions(:number).find_where(number => number.at.y == y) else panic("a mark points at no line")
 }
 
 test "each arm of a bracket names the tags that both of its lines carry" (
@@ -179,8 +147,12 @@ test "brackets are thinner and arcs fainter when they're worth less" {
   // The tags are worth 120, 60 and 40 points.
   sheet = sheet_of(lines_of("a b cx c b a b x c c"), :mirrored)
   expect sheet.brackets().map(bracket => bracket.thickness) == [3, 2, 1]
-  opacities =
-    sheet.marks.filter_map(mark => if mark is :arc(arc) { arc.opacity_percent } else { none })
+  opacities = sheet.drawing.marks.filter_map(mark => if mark is :arc(arc) {
+    arc.opacity_percent
+  } else {
+    none
+  })
+
   expect Set.of(opacities) == Set.of([100, 57, 43])
 }
 
@@ -224,7 +196,7 @@ test "no two brackets of a mirror touch, however deep it is" (depth: Depth, core
 }
 
 // Seven brackets and one arc, on lines 11 to 24.
-fn deep_sheet() -> Drawing {
+fn deep_sheet() -> View {
   var file = ""
   for at, tags in "a b,z c,z d e f g g f e d c b a".words().list() {
     file.add("{at + 11} line {at + 11}\n  tags: {tags}\n")
@@ -257,21 +229,12 @@ test "only a mirror is given a center" {
 
 const centers_heading = "Other centers, by innermost bracket"
 
-// Reads the pairs under that heading, such as "5 & 6".
-fn Drawing.other_centers(self) -> List<Text> {
-  headings = @captions(:heading)
-  top = headings.first_where(found => found.text == centers_heading)?.at.y else return []
-  bottom = headings.first_where(found => found.at.y > top)?.at.y else @height
-  rows = @captions(:listed_lines).filter(row => top < row.at.y < bottom)
-  rows.map(row => row.text).join("").split(',').map(pair => pair.trim().replace("\u{a0}", " "))
-}
-
 test "a center that's one of two says so, and names the other" {
   sheet = sheet_of(lines_of("x x a a b b x"))
   expect sheet.texts(:landmark) == ["center"]
   expect sheet.brackets().map(bracket => sheet.line_at(bracket.points[0].y) + 1) == [1, 3]
   expect sheet.texts(:note)[4] == "This center is one of 2 that score equally."
-  expect sheet.other_centers() == ["5 & 6"]
+  expect sheet.pairs(centers_heading) == ["5 & 6"]
 }
 
 test "couplets are no pattern, and have no center or second half" {
@@ -285,7 +248,7 @@ fn expect_centers_as_modeled(lines: [Line], wanted: Shape?) {
   others = model.outcome(lines, wanted).other_centers
   expected: List<Text> =
     others.map(link => "{lines[link.first].number} & {lines[link.second].number}")
-  expect sheet.other_centers() == expected
+  expect sheet.pairs(centers_heading) == expected
 
   notes = sheet.captions(:note)
   if others.is_empty() {
@@ -317,7 +280,7 @@ test "a long list of centers wraps, and loses none" {
   sheet = sheet_of(lines_of("x {scheme} x"))
   expect sheet.texts(:note)[4] == "This center is one of 40 that score equally."
   expected: List<Text> = List.filled_by(40, at => "{2 * at + 2} & {2 * at + 3}")
-  expect sheet.other_centers() == expected.filter(pair => pair != "40 & 41")
+  expect sheet.pairs(centers_heading) == expected.filter(pair => pair != "40 & 41")
 }
 
 fn headline_of(scheme: Str, wanted: Shape? = none) -> Text {
@@ -365,23 +328,6 @@ test "both scores are shown against all the echoes" {
   ]
 }
 
-// Reads the list of left-out echoes off the sheet, as texts such as "1&4 a, b".
-fn Drawing.left_out(self) -> List<Text> {
-  var entries = List<Text>(), is_in_list = false, tags = ""
-  for mark in @marks {
-    :caption(Caption { style, text, .. }) = mark else continue
-    if style is :heading { is_in_list = text.starts_with("Left out") }
-    if style is :listed_tags { tags = text }
-    if style is :listed_lines and is_in_list {
-      for pair in text.replace("\u{a0}", "").replace(",", "").words() {
-        entries.push("{pair} {tags}")
-      }
-    }
-  }
-
-  entries
-}
-
 test "every echo without a bracket is listed once, with its tags" (scheme: Scheme, shape: Shape) {
   lines = generated_lines(scheme)
   sheet = sheet_of(lines, shape)
@@ -392,26 +338,27 @@ test "every echo without a bracket is listed once, with its tags" (scheme: Schem
     for second in first + 1..lines.size {
       shared = lines[first].tags.filter(tag => lines[second].tags.has(tag))
       if not shared.is_empty() and not bracketed.has((first, second)) {
-        expected.push("{first + 1}&{second + 1} {shared.join(", ")}")
+        expected.push("{first + 1} & {second + 1}: {shared.join(", ")}")
       }
     }
   }
 
-  expect sheet.left_out().sorted() == expected.sorted()
+  listed: List<Text> =
+    sheet.list("Left out").flat_map(row => row.pairs.map(pair => "{pair}: {row.tags}"))
+  expect listed.sorted() == expected.sorted()
 }
 
 test "each listed echo is also an arc between its lines" (scheme: Scheme, shape: Shape) {
   sheet = sheet_of(generated_lines(scheme), shape)
   var arcs = List<Text>()
-  for mark in sheet.marks {
+  for mark in sheet.drawing.marks {
     :arc(arc) = mark else continue
-    expect arc.top.x + arc.bulge < sheet.width and arc.opacity_percent > 0
-    arcs.push("{sheet.line_at(arc.top.y) + 1}&{sheet.line_at(arc.bottom.y) + 1}")
+    expect arc.top.x + arc.bulge < sheet.drawing.width and arc.opacity_percent > 0
+    arcs.push("{sheet.line_at(arc.top.y) + 1} & {sheet.line_at(arc.bottom.y) + 1}")
   }
 
   for end in sheet.captions(:arc_end) { expect end.text == "{sheet.line_at(end.at.y) + 1}" }
-  listed: List<Text> = sheet.left_out().map(entry => entry.cut(' ').0)
-  expect arcs.sorted() == listed.sorted()
+  expect arcs.sorted() == sheet.pairs("Left out").sorted()
 }
 
 test "each end of an arc shows its line's own number, and no other line's is repeated" (
@@ -421,7 +368,7 @@ test "each end of an arc shows its line's own number, and no other line's is rep
   lines = with_own_numbers(generated_lines(scheme))
   sheet = sheet_of(lines, shape)
   var ends = Set<Int>()
-  for mark in sheet.marks {
+  for mark in sheet.drawing.marks {
     if mark is :arc(arc) { ends.extend([arc.top.y, arc.bottom.y]) }
   }
 
@@ -430,24 +377,24 @@ test "each end of an arc shows its line's own number, and no other line's is rep
 }
 
 test "an arc between lines 12 and 13 is labeled so" {
-  expect deep_sheet().marks.count(mark => mark is :arc(_)) == 1
+  expect deep_sheet().drawing.marks.count(mark => mark is :arc(_)) == 1
   expect deep_sheet().texts(:arc_end) == ["12", "13"]
 }
 
 test "most of the wording sets the sheet's direction, and a line in another script keeps its own" {
   sheet = sheet_of([Line("1", "שלום עליכם"), Line("2א", "Amen.")])
-  expect sheet.direction == :rtl
+  expect sheet.drawing.direction == :rtl
   expect sheet.captions(:wording).map(row => row.direction) == [:rtl, :ltr]
 }
 
 test "a first line in another script doesn't turn the sheet around" {
-  expect sheet_of([Line("1", "Amen."), Line("2", "שלום עליכם")]).direction == :rtl
-  expect sheet_of([Line("1", "אמן"), Line("2", "Peace be on you")]).direction == :ltr
+  expect sheet_of([Line("1", "Amen."), Line("2", "שלום עליכם")]).drawing.direction == :rtl
+  expect sheet_of([Line("1", "אמן"), Line("2", "Peace be on you")]).drawing.direction == :ltr
 }
 
 test "an English line that quotes a Hebrew word is read from the left on a Hebrew sheet" {
   sheet = sheet_of([Line("1", "שפך דם האדם באדם דמו ישפך"), Line("2", "Here דם is blood.")])
-  expect sheet.direction == :rtl
+  expect sheet.drawing.direction == :rtl
   expect sheet.captions(:wording).map(row => row.direction) == [:rtl, :ltr]
 }
 
@@ -597,35 +544,12 @@ test "no kind of number turns another around, in any of the lists" {
   }
 }
 
-// A row of one of the lists, with its wrapped columns joined up again.
-data ListRow { tags: Text = "", points: Text = "", pairs: Text = "" }
-
-// Reads the list under the heading that starts with `heading`, as a reader would: by what is level
-// with what. Each row begins at its points.
-fn Drawing.list(self, heading: Str) -> List<ListRow> {
-  headings = @captions(:heading)
-  top = headings.first_where(found => found.text.starts_with(heading))?.at.y else return []
-  bottom = headings.first_where(found => found.at.y > top)?.at.y else @height
-  starts = @captions(:note).filter(note => top < note.at.y < bottom and note.at.x > margin)
-  var rows = starts.map(note => ListRow { points: note.text })
-  for cell in @captions(:listed_tags) + @captions(:listed_lines) {
-    if not (top < cell.at.y < bottom) { continue }
-    edit row = rows[starts.count(start => start.at.y <= cell.at.y) - 1]
-    if cell.style is :listed_tags { row.tags.add(cell.text) } else { row.pairs.add(cell.text) }
-  }
-
-  rows
-}
-
-fn expect_listed(sheet: Drawing, heading: Str, links: [Link]) {
+fn expect_listed(sheet: View, heading: Str, links: [Link]) {
   var shown = List<Text>()
   for row in sheet.list(heading) {
-    pairs = row.pairs.split(',').list()
-    expect row.points.ends_with(" each") == (pairs.size > 1)
-    for pair in pairs {
-      shown.push(
-        "{pair.trim().replace("\u{a0}", " ")}: {row.tags}: {row.points.trim_suffix(" each")}"
-      )
+    expect row.points.ends_with(" each") == (row.pairs.size > 1)
+    for pair in row.pairs {
+      shown.push("{pair}: {row.tags}: {row.points.trim_suffix(" each")}")
     }
   }
 
@@ -688,19 +612,14 @@ test "a list's row that wraps loses no pair, and splits none" {
   sheet = sheet_of(lines_of("a ".repeat(122)))
   [row] = sheet.list("Left out") else panic("one tag makes one row")
   expect row.points == "1 point each"
-  expect Set.of(row.pairs.split(',').map(pair => pair.trim())).size == 122 * 121 / 2 - 61
+  expect Set.of(row.pairs).size == 122 * 121 / 2 - 61
   expect sheet.texts(:listed_lines).all(text => text.count("&") * 2 == text.count("\u{a0}"))
 }
 
 test "the title and the tags on only one line are shown" {
-  sheet = draw(study_of_lines(lines_of("ax b y a"), title: "Amos 5"))
-  expect sheet.title == "Amos 5" and sheet.texts(:title) == ["Amos 5"]
+  sheet = View { drawing: draw(study_of_lines(lines_of("ax b y a"), title: "Amos 5")) }
+  expect sheet.drawing.title == "Amos 5" and sheet.texts(:title) == ["Amos 5"]
   expect sheet.texts(:listed_tags).has("x, b, y")
-}
-
-fn tested_sheet(lines: [Line], wanted: Shape? = none, limit: orders.Limit = 30) -> Drawing {
-  study = study_of_lines(lines, wanted)
-  draw(study, trial: Trial.new(study, limit))
 }
 
 test "the headline gains the finding, and the count follows the word of equal centers" {
@@ -718,18 +637,18 @@ test "a sheet with no pattern keeps its headline, and says only that there's not
   sheet = tested_sheet(lines)
   expect sheet.texts(:heading) == sheet_of(lines).texts(:heading)
   expect sheet.texts(:note).count(text => text == "There is no pattern to test.") == 1
-  expect sheet.marks.size == sheet_of(lines).marks.size + 1
+  expect sheet.drawing.marks.size == sheet_of(lines).drawing.marks.size + 1
 }
 
 fn Point.raised(self, by: Int) -> Point { Point { x: @x, y: @y - by } }
 
 // The marks from the first rule on, which are the figure and then the lists, as if that rule were
 // at the top of the sheet.
-fn Drawing.body(self) -> List<Mark> {
-  start = @marks.find_where(mark => mark is :stroke(_)) else panic("a sheet has rules")
-  :stroke(rule) = @marks[start] else panic("that's the mark that was found")
+fn View.body(self) -> List<Mark> {
+  start = @drawing.marks.find_where(mark => mark is :stroke(_)) else panic("a sheet has rules")
+  :stroke(rule) = @drawing.marks[start] else panic("that's the mark that was found")
   top = rule.points[0].y
-  @marks[start..].map(mark => match mark {
+  @drawing.marks[start..].map(mark => match mark {
     :caption(caption) => Mark.caption(Caption { ..caption, at: caption.at.raised(top) })
     :stroke(stroke) => :stroke(Stroke { ..stroke, points: stroke.points.map(at => at.raised(top)) })
     :panel(panel) => :panel(Panel { ..panel, corner: panel.corner.raised(top) })
@@ -744,7 +663,7 @@ test "the test against chance changes no line, bracket, center or list" (
 ) {
   lines = generated_lines(scheme)
   (plain, tested) = (sheet_of(lines, wanted), tested_sheet(lines, wanted))
-  expect tested.width == plain.width
+  expect tested.drawing.width == plain.drawing.width
 
   // The chart goes between the lists and the note on scoring, which ends the sheet.
   lists_end = plain.body()
@@ -757,14 +676,14 @@ test "the test against chance changes no line, bracket, center or list" (
 // A bar of the chart, with the scores and the count that are level with it.
 data ChartRow { low: Int, high: Int, orders: Int, bar: Panel }
 
-fn Drawing.chart(self) -> List<ChartRow> {
+fn View.chart(self) -> List<ChartRow> {
   (@panels("as-well") + @panels("lower")).map(bar => {
     [scores, count] = @captions(:chart)
         .filter(text => bar.corner.y < text.at.y < bar.corner.y + bar.height)
       else panic("a bar has two labels")
-    expect margin <= scores.at.x - Style.chart.width(scores.text) and scores.at.x < bar.corner.x
+    expect @margin() <= scores.at.x - Style.chart.width(scores.text) and scores.at.x < bar.corner.x
     expect bar.corner.x + bar.width < count.at.x
-    expect count.at.x + Style.chart.width(count.text) < @width
+    expect count.at.x + Style.chart.width(count.text) < @drawing.width
     range = figures_in(scores.text)
     ChartRow { low: range[0], high: range[range.size - 1], orders: figures_in(count.text)[0], bar }
   })
@@ -785,7 +704,7 @@ fn expect_charted(lines: [Line], wanted: Shape?, limit: orders.Limit) {
   [mark] = sheet.captions(:chart).filter(caption => caption.text.starts_with("The drawn pattern"))
     else panic("the drawn pattern is marked once")
   expect figures_in(mark.text) == [study.chosen.points]
-  expect mark.at.x + Style.chart.width(mark.text) < sheet.width
+  expect mark.at.x + Style.chart.width(mark.text) < sheet.drawing.width
   for row in rows {
     expect row.orders
       == tally.rows().filter(it => row.low <= it.points <= row.high).sum(it => it.higher)
