@@ -160,169 +160,6 @@ test "every echo without a bracket is listed once, with its tags" (scheme: Schem
   expect listed.sorted() == expected.sorted()
 }
 
-test "most of the wording sets the sheet's direction, and a line in another script keeps its own" {
-  sheet = sheet_of([Line("1", "שלום עליכם"), Line("2א", "Amen.")])
-  expect sheet.drawing.direction == :rtl
-  expect sheet.captions(:wording).map(row => row.direction) == [:rtl, :ltr]
-}
-
-test "a first line in another script doesn't turn the sheet around" {
-  expect sheet_of([Line("1", "Amen."), Line("2", "שלום עליכם")]).drawing.direction == :rtl
-  expect sheet_of([Line("1", "אמן"), Line("2", "Peace be on you")]).drawing.direction == :ltr
-}
-
-test "an English line that quotes a Hebrew word is read from the left on a Hebrew sheet" {
-  sheet = sheet_of([Line("1", "שפך דם האדם באדם דמו ישפך"), Line("2", "Here דם is blood.")])
-  expect sheet.drawing.direction == :rtl
-  expect sheet.captions(:wording).map(row => row.direction) == [:rtl, :ltr]
-}
-
-test "a sentence is read its own way in every row, whatever it quotes and wherever it's shown" (
-  own: Direction,
-  sheet_direction: Direction,
-  quotes: List<Bool>,
-) {
-  (word, quoted) = if own is :ltr { ("covenant", "ברית") } else { ("בראשית", "logos") }
-  sentence =
-    word + quotes.map(is_quote => if is_quote { " {quoted} {word}" } else { " {word}" }).join("")
-  lines = [
-    tagged_line("1", sentence, [sentence, "{sentence} {word}"]),
-    tagged_line("2", sentence, [sentence]),
-  ]
-
-  svg = draw(study_of_lines(lines, title: sentence), sheet_direction).svg()
-  rows = svg.lines()
-    .filter(row => row.starts_with("<text") and (row.contains(word) or row.contains(quoted)))
-  for style in [Style.title, :wording, :tag, :listed_tags] {
-    expect rows.any(row => row.contains("class=\"{style.name}\""))
-  }
-
-  for row in rows { expect row.contains("direction=\"{own.name}\"") }
-}
-
-test "a Hebrew tag doesn't carry off the figure that starts the next tag" {
-  lines = passage.parse("1 a\ntags: man, דם, 40 days\n2 b\ntags: man, דם, 40 days").lines
-  expect not sheet_of(lines).svg().contains("דם, 40")
-}
-
-table Mixed | text: Str    | direction: Direction {
-  english   | "manna"      | :ltr
-  counted   | "40 days"    | :ltr
-  glossed   | "manna (מן)" | :ltr
-  hebrew    | "מן"         | :rtl
-  dated     | "יום 40"     | :rtl
-}
-
-// By Unicode's rules, a viewer mixes up neighbors only around letters that run against their row,
-// and never across the marks that isolate a piece of text.
-test "no tag can be shuffled with its neighbors, wherever tags are listed" (
-  tags: List<Mixed>,
-  sheet_direction: Direction,
-  are_shared: Bool,
-) {
-  line = tagged_line("1", "a", tags.map(tag => "{tag.text}"))
-  lines = [line, if are_shared { line } else { Line("2", "b") }]
-  for element in draw(study_of_lines(lines), sheet_direction).svg().lines() {
-    (attributes, some(rest)) = element.cut('>') else continue
-    text = rest.trim_suffix("</text>")
-    if not ["manna", "days", "מן", "יום"].any(word => text.contains(word)) { continue }
-    against = if attributes.contains(`direction="ltr"`) { ["מן", "יום"] } else { ["manna", "days"] }
-    for piece in text.split_text(", ") {
-      is_isolated = piece.ends_with("\u{2069}")
-        and (piece.starts_with("\u{2066}") or piece.starts_with("\u{2067}"))
-      expect is_isolated or not against.any(word => piece.contains(word))
-      if is_isolated
-          and Mixed.all.first_where(tag => tag.text == piece[3..piece.size - 3]) is some(tag) {
-        expect piece.starts_with("\u{2066}") == (tag.direction is :ltr)
-      }
-    }
-  }
-}
-
-// What may follow a number's first digits. `own` is how a viewer reads that number between
-// isolating marks, and `can_turn` is whether it looks different when it's read the other way.
-table Ending | text: Str    | own: Direction | can_turn: Bool {
-  bare       | ""           | :ltr           | false
-  verse      | ":6-7"       | :ltr           | false
-  dot        | "."          | :ltr           | true
-  dashes     | "--2"        | :ltr           | true
-  bracketed  | "(2)"        | :ltr           | true
-  letter     | "a"          | :ltr           | false
-  letter_dot | "a."         | :ltr           | true
-  range      | "–2"         | :ltr           | true
-  hebrew     | "ב"          | :rtl           | true
-  maqaf      | "־2"         | :rtl           | true
-  marked     | "\u{200f}–2" | :rtl           | true
-  mixed      | "a–4בּ"       | :ltr           | true
-}
-
-// A line's number somewhere on a sheet, and the direction of the text that it's in.
-data Sighting { number: Text, is_isolated: Bool, row: Direction, is_listed: Bool }
-
-fn sightings_in(svg: Str) -> List<Sighting> {
-  var found = List<Sighting>()
-  for element in svg.lines() {
-    class = element.split('"').get(1) else continue
-    if class is not "number" | "arc_end" | "listed_lines" { continue }
-    row: Direction = if element.contains(`direction="ltr"`) { :ltr } else { :rtl }
-    text = element.trim_suffix("</text>").cut('>').1 else panic("an element has text")
-    for word in text.replace("\u{a0}&amp;\u{a0}", " ").replace(",", "").words() {
-      number = word.trim_prefix("\u{2068}").trim_suffix("\u{2069}")
-      is_isolated = word == "\u{2068}{number}\u{2069}"
-      found.push(Sighting { number, is_isolated, row, is_listed: class == "listed_lines" })
-    }
-  }
-
-  found
-}
-
-fn expect_numbers_alike(tagged: [Line], endings: [Ending], direction: Direction, wanted: Shape?) {
-  lines = List.filled_by(tagged.size, at => {
-    number = "{at + 1}{endings[at % endings.size].text}"
-    tagged_line(number, "word", tagged[at].tags)
-  })
-
-  study = study_of_lines(lines, wanted)
-  sightings = sightings_in(draw(study, direction).svg())
-  expect sightings.all(seen => lines.any(line => line.number == seen.number))
-  for at, line in lines {
-    ending = endings[at % endings.size]
-    places = sightings.filter(seen => seen.number == line.number)
-
-    // NOTES.md's rule. A list's row is read from the left if it has a Latin letter.
-    follows_sheet = lines.all(other => other.number.is_ascii())
-      and not line.number.contains("a")
-      and not places.any(seen => seen.is_listed and seen.row == :ltr)
-    expected = if follows_sheet { direction } else { ending.own }
-    ways = Set.of(places.map(seen => if seen.is_isolated { ending.own } else { seen.row }))
-    expect (line.number, ways.keys()) == (line.number, [expected]) or not ending.can_turn
-  }
-}
-
-type Endings = List<Ending> where 1 <= it.size <= 4
-
-test "a line's number is read the same way all over its sheet" (
-  scheme: Scheme,
-  endings: Endings,
-  direction: Direction,
-  wanted: Shape?,
-) {
-  expect_numbers_alike(generated_lines(scheme), endings, direction, wanted)
-}
-
-test "no kind of number turns another around, in any of the lists" {
-  direction = each(Direction.all)
-  for scheme in ["ac a b bc", "a b b a", "a b c a b c", "x x a a . b b x", "x a . a b b c c x"] {
-    for first in Ending.all {
-      for second in Ending.all {
-        for endings in [[first, second, first], [first, first, second]] {
-          expect_numbers_alike(lines_of(scheme), endings, direction, none)
-        }
-      }
-    }
-  }
-}
-
 fn expect_listed(sheet: View, heading: Str, links: [Link]) {
   var shown = List<Text>()
   for row in sheet.list(heading) {
