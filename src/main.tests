@@ -3,38 +3,58 @@ import file_details
 import server/scenarios { CommandResult, check_all_or_nothing, read_file, run_command, write_file }
 import ./samples { Scheme, generated_lines }
 
-const sabbath = """
-  1 The sabbath was made
+// The machine starts with this passage in the file "in".
+const mark = """
+  title: Mark 2:27
+  27a The sabbath was made
     tags: sabbath
-  2 for man,
+  27b for man,
     tags: man
-  3 and not man
-    tags: man
-  4 for the sabbath.
+  27c and not man
+    tags: man, denial
+  27d for the sabbath.
     tags: sabbath
   """
 
+const picture = `<svg xmlns="http://www.w3.org/2000/svg"><text>Mark 2:27</text></svg>`
+
 fn with_tool(scene: fn()) {
-  scenarios.run(main, autostart: false, files: [("in", sabbath)], scene)
+  scenarios.run(main, autostart: false, files: [("in", mark)], scene)
+}
+
+// The passage is refused with this message. Whatever was asked for, nothing is printed or saved.
+fn expect_refused(source: Str, message: Str) {
+  with_tool(() => {
+    for options in ["", "--outline", "--counts -o out.svg"] {
+      expect run_command(options, input: source)
+        == CommandResult { exit_code: 1, stderr: "chiasm: {message}\n" }
+    }
+
+    expect read_file("out.svg") is none
+  })
+}
+
+// The command refuses to save over the file at `path`, prints nothing, and leaves the file as it
+// was.
+fn expect_left_alone(path: Str, options: Str, input: Str = "") {
+  held = read_file(path) else panic("the test has written the file")
+  refusal = run_command(options, input: input)
+  expect refusal.exit_code == 2 and refusal.stdout == "" and refusal.stderr.contains("overwrite")
+  expect read_file(path) == held
 }
 
 test "reads a file or standard input" with scenarios {
   with_tool(() => {
     expect run_command("in").stdout.contains(">and not man</text>")
-    expect run_command("", input: sabbath) == run_command("in")
-    expect run_command("-", input: sabbath) == run_command("in")
+    expect run_command("", input: mark) == run_command("in")
+    expect run_command("-", input: mark) == run_command("in")
   })
 }
 
 test "a mistake in the passage exits with 1, and a missing file with 2" with scenarios {
+  expect_refused("1 a\n\n1 b", "row 3: an earlier line has the same number")
+  expect_refused("", "the passage has no numbered lines")
   with_tool(() => {
-    expect run_command("", input: "1 a\n\n1 b") == CommandResult {
-      exit_code: 1,
-      stderr: "chiasm: row 3: an earlier line has the same number\n",
-    }
-
-    expect run_command("", input: "")
-      == CommandResult { exit_code: 1, stderr: "chiasm: the passage has no numbered lines\n" }
     expect run_command("x")
       == CommandResult { exit_code: 2, stderr: "chiasm: \"x\": no such file or folder\n" }
   })
@@ -52,10 +72,7 @@ test "the tags of a line that's commented out are refused, with advice" with sce
       tags: heart
     """
   advice = "tags: follows a commented-out line, so comment it out too or move the comment"
-  with_tool(() => {
-    expect run_command("", input: isaiah)
-      == CommandResult { exit_code: 1, stderr: "chiasm: row 4: {advice}\n" }
-  })
+  expect_refused(isaiah, "row 4: {advice}")
 }
 
 test "a number that runs into its first word is refused, with advice" with scenarios {
@@ -67,22 +84,7 @@ test "a number that runs into its first word is refused, with advice" with scena
       tags: earth
     """
   advice = "this number has two letters in a row, so put a space before the wording"
-  with_tool(() => {
-    expect run_command("", input: genesis)
-      == CommandResult { exit_code: 1, stderr: "chiasm: row 2: {advice}\n" }
-  })
-}
-
-// Whatever was asked for, nothing is printed or saved.
-fn expect_refused(source: Str, message: Str) {
-  with_tool(() => {
-    for options in ["", "--outline", "--counts -o out.svg"] {
-      expect run_command(options, input: source)
-        == CommandResult { exit_code: 1, stderr: "chiasm: {message}\n" }
-    }
-
-    expect read_file("out.svg") is none
-  })
+  expect_refused(genesis, "row 2: {advice}")
 }
 
 test "a note after a tag is refused, with advice" with scenarios {
@@ -250,19 +252,11 @@ test "a bad passage leaves an earlier sheet alone" with scenarios {
 }
 
 test "the sheet can't replace the passage" with scenarios {
-  with_tool(() => {
-    refusal = run_command("in -o ./in")
-    expect refusal.exit_code == 2 and refusal.stderr.contains("overwrite")
-    expect read_file("in") == sabbath
-  })
+  with_tool(() => expect_left_alone("in", "in -o ./in"))
 }
 
 test "the sheet can't replace a passage that came in on standard input" with scenarios {
-  with_tool(() => {
-    refusal = run_command("-o in", input: sabbath)
-    expect refusal.exit_code == 2 and refusal.stderr.contains("overwrite")
-    expect read_file("in") == sabbath
-  })
+  with_tool(() => expect_left_alone("in", "-o in", input: mark))
 }
 
 test "no passage is saved over, wherever the input comes from" (scheme: Scheme) with scenarios {
@@ -272,11 +266,7 @@ test "no passage is saved over, wherever the input comes from" (scheme: Scheme) 
   with_tool(() => {
     write_file("kept", kept)
     for source in ["kept", "in", "-", ""] {
-      for input in [kept, sabbath] {
-        refusal = run_command("-o kept {source}", input: input)
-        expect refusal.exit_code == 2 and refusal.stderr.contains("overwrite")
-        expect read_file("kept") == kept
-      }
+      for input in [kept, mark] { expect_left_alone("kept", "-o kept {source}", input: input) }
     }
   })
 }
@@ -285,9 +275,7 @@ test "the sheet can't replace a draft that has a mistake in it" with scenarios {
   draft = "1 Seek ye me,\n  tags: seek\n1 but seek not Bethel,\n  tags: seek\n"
   with_tool(() => {
     write_file("draft.txt", draft)
-    refusal = run_command("in -o draft.txt")
-    expect refusal.exit_code == 2 and refusal.stdout == "" and refusal.stderr.contains("overwrite")
-    expect read_file("draft.txt") == draft
+    expect_left_alone("draft.txt", "in -o draft.txt")
 
     reading = run_command("draft.txt")
     expect reading.exit_code == 1 and reading.stderr.contains("same number")
@@ -298,13 +286,9 @@ test "a file that isn't empty and doesn't begin with <svg is left alone" with sc
   kept = each("notes", "\n", "<", "<sv", "<SVG>", " <svg>", "\u{feff}<svg>", "<?xml?><svg>")
   with_tool(() => {
     write_file("out.svg", kept)
-    refusal = run_command("in -o out.svg")
-    expect refusal.exit_code == 2 and refusal.stderr.contains("overwrite")
-    expect read_file("out.svg") == kept
+    expect_left_alone("out.svg", "in -o out.svg")
   })
 }
-
-const picture = `<svg xmlns="http://www.w3.org/2000/svg"><text>Mark 2:27</text></svg>`
 
 test "an article that's written under a sheet, or between two, is left alone" with scenarios {
   article = each(
@@ -314,9 +298,7 @@ test "an article that's written under a sheet, or between two, is left alone" wi
   with_tool(() => {
     write_file("article.md", article)
     for options in ["-o article.md", "--outline -o article.md"] {
-      refusal = run_command(options, input: mark)
-      expect refusal.exit_code == 2 and refusal.stdout == ""
-      expect refusal.stderr.contains("overwrite") and read_file("article.md") == article
+      expect_left_alone("article.md", options, input: mark)
     }
   })
 }
@@ -339,14 +321,12 @@ test "a file is replaced just when nothing is written after its picture's end" (
 ) with scenarios {
   with_tool(() => {
     for parts in [inside, inside + [Content.end_tag] + after] {
-      held = "<svg" + parts.map(part => part.text).join("")
-      write_file("out.svg", held)
-      saving = run_command("in -o out.svg")
+      write_file("out.svg", "<svg" + parts.map(part => part.text).join(""))
       if parts.find(:end_tag) is some(end) and parts[end + 1..].all(part => part.is_blank) {
-        expect saving == CommandResult {} and read_file("out.svg") == run_command("in").stdout
+        expect run_command("in -o out.svg") == CommandResult {}
+        expect read_file("out.svg") == run_command("in").stdout
       } else {
-        expect saving.exit_code == 2 and saving.stderr.contains("overwrite")
-        expect read_file("out.svg") == held
+        expect_left_alone("out.svg", "in -o out.svg")
       }
     }
   })
@@ -356,9 +336,7 @@ test "a file that can't be read is left alone" with scenarios {
   with_tool(() => {
     write_file("out.svg", "notes")
     file_details.chmod("out.svg", 0o200)
-    refusal = run_command("-o out.svg", input: sabbath)
-    expect refusal.exit_code == 2 and refusal.stderr.contains("overwrite")
-    expect read_file("out.svg") == "notes"
+    expect_left_alone("out.svg", "-o out.svg", input: mark)
   })
 }
 
@@ -386,9 +364,13 @@ test "whatever fails, the sheet is saved whole or not at all" with scenarios {
 test "the options override the pattern and the direction" with scenarios {
   with_tool(() => {
     expect run_command("in --pattern parallel").stdout.contains("drawn by request")
-    expect not run_command("in").stdout.contains(`direction="rtl"`)
-    expect run_command("in --direction rtl").stdout.contains(`direction="rtl"`)
     expect run_command("in --pattern spiral").exit_code == 2
+
+    // English is read from the left on any sheet, but a number with no letter follows its sheet.
+    source = "1 The sabbath was made"
+    expect not run_command("in").stdout.contains(`direction="rtl"`)
+    expect not run_command("", input: source).stdout.contains(`direction="rtl"`)
+    expect run_command("--direction rtl", input: source).stdout.contains(`direction="rtl"`)
   })
 }
 
@@ -570,9 +552,7 @@ test "couplets have no pattern to test, and no table" with scenarios {
 test "no figures are printed if the sheet can't be saved" with scenarios {
   with_tool(() => {
     write_file("notes.txt", "My notes on Isaiah.\n")
-    refusal = run_command("--counts -o notes.txt", input: isaiah_6)
-    expect refusal.exit_code == 2 and refusal.stdout == "" and refusal.stderr.contains("overwrite")
-    expect read_file("notes.txt") == "My notes on Isaiah.\n"
+    expect_left_alone("notes.txt", "--counts -o notes.txt", input: isaiah_6)
 
     failure = run_command("--counts -o missing/out.svg", input: isaiah_6)
     expect failure.exit_code == 2 and failure.stdout == ""
@@ -598,18 +578,6 @@ test "1 order in 20 is rare, and a Hebrew sheet's chart is flipped" with scenari
       and 240 < left < 320
   })
 }
-
-const mark = """
-  title: Mark 2:27
-  27a The sabbath was made
-    tags: sabbath
-  27b for man,
-    tags: man
-  27c and not man
-    tags: man, denial
-  27d for the sabbath.
-    tags: sabbath
-  """
 
 const mark_outline = """
   Mark 2:27
@@ -822,9 +790,7 @@ test "--outline with --counts is refused, and nothing is saved" with scenarios {
 test "no outline is printed if the sheet can't be saved" with scenarios {
   with_tool(() => {
     write_file("notes.txt", "My notes on Mark.\n")
-    refusal = run_command("--outline -o notes.txt", input: mark)
-    expect refusal.exit_code == 2 and refusal.stdout == "" and refusal.stderr.contains("overwrite")
-    expect read_file("notes.txt") == "My notes on Mark.\n"
+    expect_left_alone("notes.txt", "--outline -o notes.txt", input: mark)
 
     failure = run_command("--outline -o missing/out.svg", input: mark)
     expect failure.exit_code == 2 and failure.stdout == ""
