@@ -1,10 +1,8 @@
 // These tests run the real main on a simulated machine.
-import file_details
-import server/scenarios { CommandResult, check_all_or_nothing, read_file, run_command, write_file }
-import ./samples { Scheme, generated_lines }
+import server/scenarios { CommandResult, read_file, run_command, write_file }
 
 // The machine starts with this passage in the file "in".
-const mark = """
+pub const mark = """
   title: Mark 2:27
   27a The sabbath was made
     tags: sabbath
@@ -16,9 +14,51 @@ const mark = """
     tags: sabbath
   """
 
-const picture = `<svg xmlns="http://www.w3.org/2000/svg"><text>Mark 2:27</text></svg>`
+pub const isaiah_6 = """
+  title: Isaiah 6:9-10
+  9 And he said, Go, and tell this people.
+    tags: sending
+  10a Make the heart of this people fat,
+    tags: heart
+  10b and make their ears heavy,
+    tags: ears
+  10c and shut their eyes;
+    tags: eyes
+  10d lest they see with their eyes,
+    tags: eyes
+  10e and hear with their ears,
+    tags: ears
+  10f and understand with their heart,
+    tags: heart
+  10g and convert, and be healed.
+  """
 
-fn with_tool(scene: fn()) {
+pub const amos = """
+  # King James Version.
+  title: Amos 5:4–6
+
+  4a For thus saith the LORD unto the house of Israel,
+     tags: the LORD, house
+  4b Seek ye me, and ye shall live:
+     tags: seek, live
+  5a But seek not Bethel,
+     tags: seek, Bethel
+  5b nor enter into Gilgal,
+     tags: Gilgal
+  5c and pass not to Beersheba:
+  5d for Gilgal shall surely go into captivity,
+     tags: Gilgal, ruin
+  5e and Bethel shall come to nought.
+     tags: Bethel, ruin
+  6a Seek the LORD, and ye shall live;
+     tags: seek, live, the LORD
+  6b lest he break out like fire in the house of Joseph, and devour it, and there be none to quench it in Bethel.
+     tags: house, ruin, Bethel, fire
+  """
+
+pub const picture = `<svg xmlns="http://www.w3.org/2000/svg"><text>Mark 2:27</text></svg>`
+
+pub fn with_tool(scene: fn()) {
   scenarios.run(main, autostart: false, files: [("in", mark)], scene)
 }
 
@@ -32,15 +72,6 @@ fn expect_refused(source: Str, message: Str) {
 
     expect read_file("out.svg") is none
   })
-}
-
-// The command refuses to save over the file at `path`, prints nothing, and leaves the file as it
-// was.
-fn expect_left_alone(path: Str, options: Str, input: Str = "") {
-  held = read_file(path) else panic("the test has written the file")
-  refusal = run_command(options, input: input)
-  expect refusal.exit_code == 2 and refusal.stdout == "" and refusal.stderr.contains("overwrite")
-  expect read_file(path) == held
 }
 
 test "reads a file or standard input" with scenarios {
@@ -236,131 +267,6 @@ test "a range is shown on a Hebrew sheet as its lists show it" with scenarios {
   })
 }
 
-test "saves the sheet that it would print" with scenarios {
-  with_tool(() => {
-    expect run_command("in -o out.svg") == CommandResult {}
-    expect read_file("out.svg") == run_command("in").stdout
-  })
-}
-
-test "a bad passage leaves an earlier sheet alone" with scenarios {
-  with_tool(() => {
-    expect run_command("in -o out.svg").exit_code == 0
-    expect run_command("-o out.svg", input: "oops").exit_code == 1
-    expect read_file("out.svg") == run_command("in").stdout
-  })
-}
-
-test "the sheet can't replace the passage" with scenarios {
-  with_tool(() => expect_left_alone("in", "in -o ./in"))
-}
-
-test "the sheet can't replace a passage that came in on standard input" with scenarios {
-  with_tool(() => expect_left_alone("in", "-o in", input: mark))
-}
-
-test "no passage is saved over, wherever the input comes from" (scheme: Scheme) with scenarios {
-  kept = generated_lines(scheme)
-    .map(line => "{line.number} {line.wording}\ntags: {line.tags.join(", ")}\n")
-    .join("")
-  with_tool(() => {
-    write_file("kept", kept)
-    for source in ["kept", "in", "-", ""] {
-      for input in [kept, mark] { expect_left_alone("kept", "-o kept {source}", input: input) }
-    }
-  })
-}
-
-test "the sheet can't replace a draft that has a mistake in it" with scenarios {
-  draft = "1 Seek ye me,\n  tags: seek\n1 but seek not Bethel,\n  tags: seek\n"
-  with_tool(() => {
-    write_file("draft.txt", draft)
-    expect_left_alone("draft.txt", "in -o draft.txt")
-
-    reading = run_command("draft.txt")
-    expect reading.exit_code == 1 and reading.stderr.contains("same number")
-  })
-}
-
-test "a file that isn't empty and doesn't begin with <svg is left alone" with scenarios {
-  kept = each("notes", "\n", "<", "<sv", "<SVG>", " <svg>", "\u{feff}<svg>", "<?xml?><svg>")
-  with_tool(() => {
-    write_file("out.svg", kept)
-    expect_left_alone("out.svg", "in -o out.svg")
-  })
-}
-
-test "an article that's written under a sheet, or between two, is left alone" with scenarios {
-  article = each(
-    "{picture}\n\nThe saying turns on its two words for man.\n",
-    "{picture}\n\nCompare the sheet above with the one below.\n\n{picture}\n",
-  )
-  with_tool(() => {
-    write_file("article.md", article)
-    for options in ["-o article.md", "--outline -o article.md"] {
-      expect_left_alone("article.md", options, input: mark)
-    }
-  })
-}
-
-// What a file may have after its opening <svg.
-table Content | text: Str | is_blank: Bool {
-  end_tag     | "</svg>"  | false
-  cut_tag     | "</svg"   | false
-  start_tag   | "<svg>"   | false
-  note        | "note"    | false
-  wide_space  | "\u{a0}"  | false
-  page_break  | "\u{c}"   | false
-  spaces      | " \t"     | true
-  line_end    | "\r\n"    | true
-}
-
-test "a file is replaced just when nothing is written after its picture's end" (
-  inside: List<Content>,
-  after: List<Content>,
-) with scenarios {
-  with_tool(() => {
-    for parts in [inside, inside + [Content.end_tag] + after] {
-      write_file("out.svg", "<svg" + parts.map(part => part.text).join(""))
-      if parts.find(:end_tag) is some(end) and parts[end + 1..].all(part => part.is_blank) {
-        expect run_command("in -o out.svg") == CommandResult {}
-        expect read_file("out.svg") == run_command("in").stdout
-      } else {
-        expect_left_alone("out.svg", "in -o out.svg")
-      }
-    }
-  })
-}
-
-test "a file that can't be read is left alone" with scenarios {
-  with_tool(() => {
-    write_file("out.svg", "notes")
-    file_details.chmod("out.svg", 0o200)
-    expect_left_alone("out.svg", "-o out.svg", input: mark)
-  })
-}
-
-test "an empty file or an SVG picture is replaced" with scenarios {
-  with_tool(() => {
-    write_file("out.svg", each("", "{picture} \t\r\n\n", run_command("in --direction rtl").stdout))
-    expect run_command("in -o out.svg") == CommandResult {}
-    expect read_file("out.svg") == run_command("in").stdout
-  })
-}
-
-test "a sheet is replaced even if its passage quotes a picture's end" with scenarios {
-  quoting = "title: </svg>\n1 a </svg> b\ntags: </svg>\n2 c\ntags: </svg>"
-  with_tool(() => {
-    expect run_command("-o out.svg", input: quoting) == CommandResult {}
-    expect run_command("in -o out.svg") == CommandResult {}
-    expect read_file("out.svg") == run_command("in").stdout
-  })
-}
-
-test "whatever fails, the sheet is saved whole or not at all" with scenarios {
-  with_tool(() => check_all_or_nothing("in -o out.svg"))
-}
-
 test "the options override the pattern and the direction" with scenarios {
   with_tool(() => {
     expect run_command("in --pattern parallel").stdout.contains("drawn by request")
@@ -373,25 +279,6 @@ test "the options override the pattern and the direction" with scenarios {
     expect run_command("--direction rtl", input: source).stdout.contains(`direction="rtl"`)
   })
 }
-
-const isaiah_6 = """
-  title: Isaiah 6:9-10
-  9 And he said, Go, and tell this people.
-    tags: sending
-  10a Make the heart of this people fat,
-    tags: heart
-  10b and make their ears heavy,
-    tags: ears
-  10c and shut their eyes;
-    tags: eyes
-  10d lest they see with their eyes,
-    tags: eyes
-  10e and hear with their ears,
-    tags: ears
-  10f and understand with their heart,
-    tags: heart
-  10g and convert, and be healed.
-  """
 
 test "the pattern is tested against chance only on request" with scenarios {
   with_tool(() => {
@@ -431,29 +318,6 @@ test "a short, perfect mirror can't be told from chance" with scenarios {
     expect run_command("--counts", input: isaiah_6) == CommandResult { stdout: figures }
   })
 }
-
-const amos = """
-  # King James Version.
-  title: Amos 5:4–6
-
-  4a For thus saith the LORD unto the house of Israel,
-     tags: the LORD, house
-  4b Seek ye me, and ye shall live:
-     tags: seek, live
-  5a But seek not Bethel,
-     tags: seek, Bethel
-  5b nor enter into Gilgal,
-     tags: Gilgal
-  5c and pass not to Beersheba:
-  5d for Gilgal shall surely go into captivity,
-     tags: Gilgal, ruin
-  5e and Bethel shall come to nought.
-     tags: Bethel, ruin
-  6a Seek the LORD, and ye shall live;
-     tags: seek, live, the LORD
-  6b lest he break out like fire in the house of Joseph, and devour it, and there be none to quench it in Bethel.
-     tags: house, ruin, Bethel, fire
-  """
 
 const amos_table = """
   points\tmirrored\tparallel\thigher
@@ -546,16 +410,6 @@ test "couplets have no pattern to test, and no table" with scenarios {
       == CommandResult { stdout: "{headline}\nThere is no pattern to test.\n" }
     svg = read_file("couplets.svg") else panic("the sheet was saved")
     expect svg.contains(">There is no pattern to test.<") and not svg.contains("Against chance")
-  })
-}
-
-test "no figures are printed if the sheet can't be saved" with scenarios {
-  with_tool(() => {
-    write_file("notes.txt", "My notes on Isaiah.\n")
-    expect_left_alone("notes.txt", "--counts -o notes.txt", input: isaiah_6)
-
-    failure = run_command("--counts -o missing/out.svg", input: isaiah_6)
-    expect failure.exit_code == 2 and failure.stdout == ""
   })
 }
 
@@ -784,15 +638,5 @@ test "--outline with --counts is refused, and nothing is saved" with scenarios {
     }
 
     expect read_file("mark.svg") is none
-  })
-}
-
-test "no outline is printed if the sheet can't be saved" with scenarios {
-  with_tool(() => {
-    write_file("notes.txt", "My notes on Mark.\n")
-    expect_left_alone("notes.txt", "--outline -o notes.txt", input: mark)
-
-    failure = run_command("--outline -o missing/out.svg", input: mark)
-    expect failure.exit_code == 2 and failure.stdout == ""
   })
 }
