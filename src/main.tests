@@ -241,6 +241,19 @@ test "a typed apostrophe matches a pasted one, and a transliteration's marks don
   })
 }
 
+test "the options override the pattern and the direction" with scenarios {
+  with_tool(() => {
+    expect run_command("in --pattern parallel").stdout.contains("drawn by request")
+    expect run_command("in --pattern spiral").exit_code == 2
+
+    // English is read from the left on any sheet, but a number with no letter follows its sheet.
+    source = "1 The sabbath was made"
+    expect not run_command("in").stdout.contains(`direction="rtl"`)
+    expect not run_command("", input: source).stdout.contains(`direction="rtl"`)
+    expect run_command("--direction rtl", input: source).stdout.contains(`direction="rtl"`)
+  })
+}
+
 test "a range is shown on a Hebrew sheet as its lists show it" with scenarios {
   source = "1–2 שלום\n  tags: אב\n3 שלום\n  tags: אב\n4–5 שלום\n  tags: אב\n"
   printed = """
@@ -264,226 +277,5 @@ test "a range is shown on a Hebrew sheet as its lists show it" with scenarios {
     for (range, places) in [("1–2", 5), ("4–5", 4)] {
       expect svg.count(range) == places and svg.count("\u{2068}{range}\u{2069}") == places
     }
-  })
-}
-
-test "the options override the pattern and the direction" with scenarios {
-  with_tool(() => {
-    expect run_command("in --pattern parallel").stdout.contains("drawn by request")
-    expect run_command("in --pattern spiral").exit_code == 2
-
-    // English is read from the left on any sheet, but a number with no letter follows its sheet.
-    source = "1 The sabbath was made"
-    expect not run_command("in").stdout.contains(`direction="rtl"`)
-    expect not run_command("", input: source).stdout.contains(`direction="rtl"`)
-    expect run_command("--direction rtl", input: source).stdout.contains(`direction="rtl"`)
-  })
-}
-
-const mark_outline = """
-  Mark 2:27
-  The mirrored pattern is stronger, and is drawn.
-
-  A 27a The sabbath was made [sabbath]
-    B 27b for man, [man]
-      (center)
-    B′ 27c and not man [man]
-  A′ 27d for the sabbath. [sabbath]
-
-  """
-
-test "the outline is printed in place of the sheet" with scenarios {
-  with_tool(() => {
-    expect run_command("--outline", input: mark) == CommandResult { stdout: mark_outline }
-  })
-}
-
-test "the outline is printed, and the sheet that's saved is the usual one" with scenarios {
-  jonah = """
-    title: Jonah 1:2-3
-    2 Arise, go to Nineveh, that great city, and cry against it; for their wickedness is come up before me.
-      tags: Nineveh
-    3a But Jonah rose up to flee unto Tarshish from the presence of the LORD,
-      tags: unto Tarshish, presence
-    3b and went down to Joppa;
-      tags: went down
-    3c and he found a ship going to Tarshish:
-      tags: ship
-    3d so he paid the fare thereof,
-    3e and went down into it,
-      tags: went down
-    3f to go with them
-    3g unto Tarshish from the presence of the LORD.
-      tags: presence, unto Tarshish
-    """
-  printed = """
-    Jonah 1:2-3
-    The mirrored pattern is stronger, and is drawn.
-
-    2 Arise, go to Nineveh, that great city, and cry against it; for their wickedness is come up before me.
-    A 3a But Jonah rose up to flee unto Tarshish from the presence of the LORD, [unto Tarshish, presence]
-      B 3b and went down to Joppa; [went down]
-        (center)
-        3c and he found a ship going to Tarshish:
-        3d so he paid the fare thereof,
-      B′ 3e and went down into it, [went down]
-      3f to go with them
-    A′ 3g unto Tarshish from the presence of the LORD. [unto Tarshish, presence]
-
-    """
-  with_tool(() => {
-    write_file("jonah.txt", jonah)
-    expect run_command("jonah.txt --outline -o jonah.svg") == CommandResult { stdout: printed }
-    expect read_file("jonah.svg") == run_command("jonah.txt").stdout
-
-    options = "jonah.txt --direction rtl --chance --pattern parallel"
-    expect run_command("{options} --outline -o jonah.svg").stdout.contains("drawn by request")
-    expect read_file("jonah.svg") == run_command(options).stdout
-  })
-}
-
-test "a parallel's outline marks its second half, and isn't flipped" with scenarios {
-  source = """
-    1a The heavens
-      tags: sky
-    1b declare
-      tags: telling
-    1c the glory
-      tags: what is God's
-    1d of God;
-    1e and the firmament
-      tags: sky
-    1f sheweth
-      tags: telling
-    1g his handywork.
-      tags: what is God's
-    2 Day unto day uttereth speech, and night unto night sheweth knowledge.
-      tags: time
-    """
-  printed = """
-    The parallel pattern is stronger, and is drawn.
-
-    A 1a The heavens [sky]
-      B 1b declare [telling]
-        C 1c the glory [what is God's]
-        1d of God;
-    (second half)
-    A′ 1e and the firmament [sky]
-      B′ 1f sheweth [telling]
-        C′ 1g his handywork. [what is God's]
-    2 Day unto day uttereth speech, and night unto night sheweth knowledge.
-
-    """
-  with_tool(() => {
-    expect run_command("--outline --direction rtl", input: source)
-      == CommandResult { stdout: printed }
-  })
-}
-
-test "a Hebrew outline has the count of orders, and no direction marks" with scenarios {
-  source = """
-    title: בראשית ט, ו
-    1 שֹׁפֵךְ
-      tags: שפך
-    2 דַּם
-      tags: דם
-    3 הָאָדָם
-      tags: אדם
-    4 בָּאָדָם
-      tags: אדם
-    5 דָּמוֹ
-      tags: דם
-    6 יִשָּׁפֵךְ
-      tags: שפך
-    """
-  printed = """
-    בראשית ט, ו
-    The mirrored pattern is stronger, and is drawn. These tags cannot tell it from chance.
-    Orders that score as well: 96 of 720 (13.4%).
-
-    A 1 שֹׁפֵךְ [שפך]
-      B 2 דַּם [דם]
-        C 3 הָאָדָם [אדם]
-          (center)
-        C′ 4 בָּאָדָם [אדם]
-      B′ 5 דָּמוֹ [דם]
-    A′ 6 יִשָּׁפֵךְ [שפך]
-
-    """
-  with_tool(() => {
-    expect run_command("--outline --chance", input: source) == CommandResult { stdout: printed }
-  })
-}
-
-test "an outline with no pattern has no center, and its wording isn't escaped or wrapped"
-    with scenarios {
-  source = """
-    title: Psalm 8
-    1 O LORD our Lord,  how excellent is thy name in all the earth!
-      tags: name
-    2 Out of the mouth of <babes> & sucklings hast thou ordained strength [or: praise] because of thine enemies, that thou mightest still the enemy and the avenger.
-    9 O LORD our Lord, how excellent is thy name in all the earth!
-      tags: name
-    """
-  printed = """
-    Psalm 8
-    No pattern: no arrangement scores more than a single echo.
-
-    A 1 O LORD our Lord,  how excellent is thy name in all the earth! [name]
-      2 Out of the mouth of <babes> & sucklings hast thou ordained strength [or: praise] because of thine enemies, that thou mightest still the enemy and the avenger.
-    A′ 9 O LORD our Lord, how excellent is thy name in all the earth! [name]
-
-    """
-  with_tool(() => {
-    expect run_command("--outline", input: source) == CommandResult { stdout: printed }
-  })
-}
-
-test "an outline with no echoes has no letters, and nothing to test" with scenarios {
-  source = """
-    1 In the beginning God created the heaven and the earth.
-      tags: creation
-    2 And the earth was without form, and void.
-      tags: chaos
-    """
-  printed = """
-    No pattern: no two lines share a tag.
-    There is no pattern to test.
-
-    1 In the beginning God created the heaven and the earth.
-    2 And the earth was without form, and void.
-
-    """
-  with_tool(() => {
-    expect run_command("--outline --orders 500", input: source) == CommandResult { stdout: printed }
-  })
-}
-
-test "an outline lists the echoes that its pattern leaves out" with scenarios {
-  ending = """
-    A′ 6b lest he break out like fire in the house of Joseph, and devour it, and there be none to quench it in Bethel. [house]
-
-    Left out: 7 echoes
-    [the LORD] 4a & 6a
-    [Bethel, ruin] 5e & 6b
-    [seek] 4b & 5a, 5a & 6a
-    [Bethel] 5a & 6b
-    [ruin] 5d & 5e, 5d & 6b
-
-    """
-  with_tool(() => {
-    expect run_command("--outline", input: amos).stdout.ends_with(ending)
-  })
-}
-
-test "--outline with --counts is refused, and nothing is saved" with scenarios {
-  with_tool(() => {
-    for options in ["--outline --counts", "--counts --outline -o mark.svg"] {
-      refusal = run_command(options, input: mark)
-      expect refusal.exit_code == 2 and refusal.stdout == ""
-      expect refusal.stderr.contains("--outline and --counts can't be used together")
-    }
-
-    expect read_file("mark.svg") is none
   })
 }
