@@ -101,3 +101,14 @@ test "a range is shown on a Hebrew sheet as its lists show it" with scenarios {
     }
   })
 }
+
+const dotted_numbers_sheet: [u8] = embed "golden/dotted-numbers.svg"
+
+// Line 1. shares a list's row with 2a., so it's isolated. Lines 3. and 4. follow the sheet.
+test "a whole Hebrew sheet is the same, byte for byte" with scenarios {
+  source = "1. שלום\n  tags: אב\n2a. שלום\n  tags: אב\n3. שלום\n  tags: גד\n4. שלום\n  tags: גד\n"
+  with_tool(() => {
+    expect run_command("", input: source)
+      == CommandResult { stdout: dotted_numbers_sheet.utf8_lossy() }
+  })
+}

@@ -1,6 +1,7 @@
 // Runs the command's test against chance, with --chance, --orders and --counts.
 import server/scenarios { CommandResult, read_file, run_command, write_file }
 import ./main { amos, isaiah_6, with_tool }
+import ./samples { file_of, lines_of }
 
 test "the pattern is tested against chance only on request" with scenarios {
   with_tool(() => {
@@ -106,6 +107,25 @@ test "a weaker pattern that's drawn by request is tested against the same orders
     write_file("amos.txt", amos)
     expect run_command("amos.txt --counts --orders 1000000 --pattern parallel")
       == CommandResult { stdout: "{verdict} It could be chance.\n{count}\n{amos_table}" }
+  })
+}
+
+// If this fails, counts that have been published can no longer be repeated.
+test "a sample's counts never change" with scenarios {
+  source = file_of(lines_of("a b c d e e d c b a"))
+  figures = """
+    The mirrored pattern is stronger, and is drawn. Chance rarely matches it.
+    Sampled orders that score as well: 2 of 1,000 (0.2%).
+    points\tmirrored\tparallel\thigher
+    600\t1\t1\t2
+    480\t41\t40\t81
+    360\t337\t317\t588
+    240\t579\t595\t328
+    120\t42\t47\t1
+
+    """
+  with_tool(() => {
+    expect run_command("--counts --orders 1000", input: source) == CommandResult { stdout: figures }
   })
 }
 

@@ -27,6 +27,7 @@ fn expect_refused(source: Str, message: Str) {
 test "a mistake in the passage exits with 1, and a missing file with 2" with scenarios {
   expect_refused("1 a\n\n1 b", "row 3: an earlier line has the same number")
   expect_refused("", "the passage has no numbered lines")
+  expect_refused("title: Notes only\n# 1 Nothing yet.\n", "the passage has no numbered lines")
   with_tool(() => {
     expect run_command("x")
       == CommandResult { exit_code: 2, stderr: "chiasm: \"x\": no such file or folder\n" }
@@ -127,6 +128,28 @@ test "a #, a comma or a bracket that can't be misread is accepted" with scenario
     """
   with_tool(() => {
     expect run_command("--outline", input: source) == CommandResult { stdout: printed }
+  })
+}
+
+test "wide commas separate tags, and wide brackets are ordinary characters" with scenarios {
+  source = "\u{feff}Title: 道德經 81\r\n\r\n"
+    + "1 信言不美\r\n  tags: 信、Fine  Words\r\n"
+    + "2 善者不辯\r\n  tags: 善（good，kind）\r\n"
+    + "3 辯者不善\r\n  tags: kind）\r\n"
+    + "4 美言不信\r\n  TAGS: fine words\r\n  tags: 信，信\r\n"
+  printed = """
+    道德經 81
+    The mirrored pattern is stronger, and is drawn.
+
+    A 1 信言不美 [信, Fine Words]
+      B 2 善者不辯 [kind）]
+        (center)
+      B′ 3 辯者不善 [kind）]
+    A′ 4 美言不信 [信, Fine Words]
+
+    """
+  with_tool(() => {
+    expect run_command("--outline -", input: source) == CommandResult { stdout: printed }
   })
 }
 

@@ -1,6 +1,7 @@
 // Runs the command with --outline.
 import server/scenarios { CommandResult, read_file, run_command, write_file }
 import ./main { amos, mark, with_tool }
+import ./samples { file_of, lines_of }
 
 const mark_outline = """
   Mark 2:27
@@ -195,6 +196,117 @@ test "an outline lists the echoes that its pattern leaves out" with scenarios {
     """
   with_tool(() => {
     expect run_command("--outline", input: amos).stdout.ends_with(ending)
+  })
+}
+
+test "of two parallels that tie, the one with the earlier lines is drawn" with scenarios {
+  source = file_of(lines_of("a b c d e f d e f a b c"))
+  printed = """
+    The parallel pattern is stronger, and is drawn.
+
+    A 1 line 1 [a]
+      B 2 line 2 [b]
+        C 3 line 3 [c]
+        4 line 4
+        5 line 5
+        6 line 6
+        7 line 7
+        8 line 8
+        9 line 9
+    (second half)
+    A′ 10 line 10 [a]
+      B′ 11 line 11 [b]
+        C′ 12 line 12 [c]
+
+    Left out: 3 echoes
+    [d] 4 & 7
+    [e] 5 & 8
+    [f] 6 & 9
+
+    """
+  with_tool(() => {
+    expect run_command("--outline", input: source) == CommandResult { stdout: printed }
+  })
+}
+
+test "an outline names the other centers that score as well" with scenarios {
+  source = file_of(lines_of("x x a a b b x"))
+  printed = """
+    The mirrored pattern is stronger, and is drawn.
+
+    A 1 line 1 [x]
+      2 line 2
+      B 3 line 3 [a]
+        (center)
+      B′ 4 line 4 [a]
+      5 line 5
+      6 line 6
+    A′ 7 line 7 [x]
+
+    Left out: 3 echoes
+    [b] 5 & 6
+    [x] 1 & 2, 2 & 7
+
+    This center is one of 2 that score equally.
+    Other centers, by innermost bracket: 5 & 6
+
+    """
+  with_tool(() => {
+    expect run_command("--outline", input: source) == CommandResult { stdout: printed }
+  })
+}
+
+test "a mirror of one bracket that's drawn by request has other centers too" with scenarios {
+  source = """
+    1a The heavens
+      tags: sky
+    1b declare the glory of God;
+      tags: telling
+    1c and the firmament
+      tags: sky
+    1d sheweth his handywork.
+      tags: telling
+    """
+  printed = """
+    The parallel pattern is stronger. The mirrored one is drawn by request.
+
+    A 1a The heavens [sky]
+      (center)
+      1b declare the glory of God;
+    A′ 1c and the firmament [sky]
+    1d sheweth his handywork.
+
+    Left out: 1 echo
+    [telling] 1b & 1d
+
+    This center is one of 2 that score equally.
+    Other centers, by innermost bracket: 1b & 1d
+
+    """
+  with_tool(() => {
+    expect run_command("--outline --pattern mirrored", input: source)
+      == CommandResult { stdout: printed }
+  })
+}
+
+test "a refrain's parallel is drawn by request, and its other echoes share a row" with scenarios {
+  source = List.filled_by(4, at => "{at + 1} Praise him.\n  tags: praise\n").join("")
+  printed = """
+    The two patterns tie. The parallel one is drawn.
+
+    A 1 Praise him. [praise]
+      B 2 Praise him. [praise]
+    (second half)
+    A′ 3 Praise him. [praise]
+      B′ 4 Praise him. [praise]
+
+    Left out: 4 echoes
+    [praise] 1 & 2, 1 & 4, 2 & 3, 3 & 4
+
+    """
+  with_tool(() => {
+    expect run_command("--outline --pattern parallel", input: source)
+      == CommandResult { stdout: printed }
   })
 }
 

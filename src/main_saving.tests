@@ -2,7 +2,7 @@
 import file_details
 import server/scenarios { CommandResult, check_all_or_nothing, read_file, run_command, write_file }
 import ./main { isaiah_6, mark, picture, with_tool }
-import ./samples { Scheme, generated_lines }
+import ./samples { Scheme, file_of, generated_lines }
 
 // The command refuses to save over the file at `path`, prints nothing, and leaves the file as it
 // was.
@@ -50,9 +50,7 @@ test "the sheet can't replace a passage that came in on standard input" with sce
 }
 
 test "no passage is saved over, wherever the input comes from" (scheme: Scheme) with scenarios {
-  kept = generated_lines(scheme)
-    .map(line => "{line.number} {line.wording}\ntags: {line.tags.join(", ")}\n")
-    .join("")
+  kept = file_of(generated_lines(scheme))
   with_tool(() => {
     write_file("kept", kept)
     for source in ["kept", "in", "-", ""] {

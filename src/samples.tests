@@ -28,6 +28,11 @@ pub fn distinct_tags(count: Size) -> List<Text> {
   List.filled_by(count, at => "{Char.of(u32(0x4e00 + at)) else panic("that's too many tags")}")
 }
 
+// The lines as a scholar would type them.
+pub fn file_of(lines: [Line]) -> Text {
+  lines.map(line => "{line.number} {line.wording}\n  tags: {line.tags.join(", ")}\n").join("")
+}
+
 pub fn study_of_lines(lines: [Line], wanted: Shape? = none, title: Text? = none) -> Study {
   Study.new(Passage { title, lines }, wanted)
 }
