@@ -1,10 +1,10 @@
 // Writes the figures of the test against chance as text.
 import ./chance { Trial }
-import ./sheet
+import ./phrases
 import ./study { Study }
 
 pub fn text(study: Study, trial: Trial) -> Text {
-  var text = "{sheet.headline(study, trial)}\n{trial.sentence()}\n"
+  var text = "{phrases.headline(study, trial)}\n{trial.sentence()}\n"
   if trial is :tested(tally) {
     text.add("points\tmirrored\tparallel\thigher\n")
     for row in tally.rows() {

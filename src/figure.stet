@@ -6,6 +6,7 @@ import ./drawing { Arc, Caption, Mark, Panel, Point, Stroke, Style, gray }
 import ./echoes { Echo }
 import ./outline { End, Place, Turn }
 import ./passage { Line, written }
+import ./phrases
 import ./reading { go_down, numbered, passage_rows, spell, spoken }
 import ./study { Study }
 
@@ -272,11 +273,7 @@ fn Plan.draw_end(
 fn Plan.draw_turn(self, study: Study, turn: Turn, bands: [Band], edit marks: List<Mark>) {
   claim passage_rows(marks) == passage_rows(old marks)
 
-  (class, text) = match study.chosen.shape {
-    :mirrored => ("center", "center")
-    :parallel => ("second-half", "second half")
-  }
-
+  text = phrases.turn_name(study.chosen.shape)
   (line, top, bottom, y) = match turn {
     :lines(first, last) => (first, bands[first].top, bands[last].bottom, bands[first].y)
     :above(below) => {
@@ -288,7 +285,7 @@ fn Plan.draw_turn(self, study: Study, turn: Turn, bands: [Band], edit marks: Lis
   x = @tags_start + @places[line].depth * indent
   corner = Point { x, y: top }
   marks.push(:panel(Panel {
-    class,
+    class: text.replace(" ", "-"),
     corner,
     width: @wording_end - x,
     height: bottom - top,

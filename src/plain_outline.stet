@@ -4,7 +4,7 @@ import ./chance { Trial }
 import ./echoes { Echo }
 import ./outline { Place }
 import ./passage { Line, Written, written }
-import ./sheet
+import ./phrases
 import ./study { Study }
 
 const indent = "  "
@@ -25,7 +25,7 @@ pub fn text(study: Study, trial: Trial? = none) -> Text {
 fn opening(study: Study, trial: Trial?) -> Text {
   var text = ""
   if study.passage.title is some(title) { text.add("{title}\n") }
-  text.add("{sheet.headline(study, trial)}\n")
+  text.add("{phrases.headline(study, trial)}\n")
   if trial is some(asked) { text.add("{asked.sentence()}\n") }
   text
 }
@@ -49,10 +49,12 @@ fn passage_text(study: Study) -> Text {
 }
 
 fn turn_row(study: Study) -> Text {
-  match study.chosen.shape {
-    :mirrored => "{indent.repeat(study.chosen.brackets.size)}(center)\n"
-    :parallel => "(second half)\n"
+  depth = match study.chosen.shape {
+    :mirrored => study.chosen.brackets.size
+    :parallel => 0
   }
+
+  "{indent.repeat(depth)}({phrases.turn_name(study.chosen.shape)})\n"
 }
 
 fn line_row(line: Line, place: Place, brackets: [Echo]) -> Text {
@@ -87,8 +89,8 @@ fn other_centers(study: Study) -> Text {
 
   others = study.other_centers()
   if others.is_empty() { return "" }
-  "\nThis center is one of {others.size + 1} that score equally.\n"
-    + "Other centers, by innermost bracket: {pair_list(others, study.passage.lines)}\n"
+  "\n{phrases.equal_centers(others.size)}\n"
+    + "{phrases.other_centers_heading}: {pair_list(others, study.passage.lines)}\n"
 }
 
 fn pair_list(listed: [Echo], lines: [Line]) -> Text {

@@ -9,6 +9,7 @@ import ./figure
 import ./lists { Listing }
 import ./passage { written }
 import ./patterns { Arrangement }
+import ./phrases
 import ./reading { all_text, go_down, has_text, passage_rows, spell }
 import ./study { Study }
 
@@ -57,31 +58,10 @@ pub fn draw(study: Study, wanted: Direction? = none, trial: Trial? = none) -> Dr
   }
 }
 
-pub fn headline(study: Study, trial: Trial? = none) -> Text {
-  // A reader who quotes the opening words quotes the verdict.
-  spec verdict = study.verdict()
-  claim result.starts_with("No pattern") == (verdict is :no_echoes | :single_echo)
-  claim result.starts_with("The two patterns tie") == (verdict is :tie)
-  claim result.starts_with("The mirrored pattern is stronger") == (verdict is :stronger(:mirrored))
-  claim result.starts_with("The parallel pattern is stronger") == (verdict is :stronger(:parallel))
-
-  drawn = study.chosen.shape
-  ending: Text = if trial is some(:tested(tally)) { " {tally.finding().sentence}" } else { "" }
-  match study.verdict() {
-    :no_echoes => "No pattern: no two lines share a tag."
-    :single_echo => "No pattern: no arrangement scores more than a single echo."
-    :tie => "The two patterns tie. The {drawn.name} one is drawn.{ending}"
-    :stronger(shape) if shape == drawn =>
-      "The {shape.name} pattern is stronger, and is drawn.{ending}"
-    :stronger(shape) =>
-      "The {shape.name} pattern is stronger. The {drawn.name} one is drawn by request.{ending}"
-  }
-}
-
 fn Page.add_comparison(edit self, study: Study, trial: Trial?) {
   claim passage_rows(@marks) == passage_rows(old @marks)
 
-  @add_paragraph(:heading, headline(study, trial), ink)
+  @add_paragraph(:heading, phrases.headline(study, trial), ink)
   if study.echo_count() > 0 { @add_scores(study) }
   if trial is some(asked) { @add_paragraph(:note, asked.sentence(), ink) }
 }
@@ -94,9 +74,7 @@ fn Page.add_scores(edit self, study: Study) {
   @add_bar(study, study.chosen, ink)
   @add_bar(study, study.other, "#a39b8b")
   others = study.other_centers().size
-  if others > 0 {
-    @add_paragraph(:note, "This center is one of {others + 1} that score equally.", ink)
-  }
+  if others > 0 { @add_paragraph(:note, phrases.equal_centers(others), ink) }
 }
 
 fn Page.add_bar(edit self, study: Study, arrangement: Arrangement, color: Str) {
@@ -191,7 +169,7 @@ fn Page.add_other_centers(edit self, study: Study, isolated: Set<Size>) {
   claim all_text(old @marks).is_prefix_of(all_text(@marks))
 
   if study.other_centers().is_empty() { return }
-  @add_paragraph(:heading, "Other centers, by innermost bracket", ink)
+  @add_paragraph(:heading, phrases.other_centers_heading, ink)
   @add_paragraph(:listed_lines, lists.other_centers(study, isolated), ink)
   @y += 14
 }

@@ -64,15 +64,6 @@ test "the verdict is the one that the notes give" (scheme: Scheme, wanted: Shape
   expect sheet_of(lines, wanted).texts(:heading)[0] == model.outcome(lines, wanted).headline
 }
 
-test "every small passage gets the verdict that the notes give" {
-  wanted: Shape? = each(none, :mirrored, :parallel)
-  for scheme in samples.small_schemes() {
-    lines = lines_of(scheme)
-    study = study_of_lines(lines, wanted)
-    expect headline(study) == model.outcome(lines, wanted).headline
-  }
-}
-
 test "both scores are shown against all the echoes" {
   sheet = sheet_of(lines_of("a b cx d c b a x"))
   expect sheet.texts(:note)[..4] == [
