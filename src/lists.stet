@@ -1,53 +1,40 @@
 // Words the sheet's lists of echoes, and decides how the whole sheet shows its lines' numbers.
 import ./directions { Direction }
 import ./echoes { Echo }
+import ./groups { Group }
 import ./passage { Line }
 import ./study { Study }
 
-// Echoes with the same tags are worth the same, so they share a row.
+// A group of echoes, as the sheet words it.
 pub data Row { tags: Text, points: Text, pairs: List<Text> }
 
 pub data Listing { heading: Text, rows: List<Row> }
 
-// The echoes that aren't brackets, from the heaviest down.
 pub fn left_out(study: Study, isolated: Set<Size>) -> Listing {
   claim result.heading.starts_with("Left out")
   claim every echo in study.left_out { result.shows(study.passage.lines, isolated, echo) }
 
-  heaviest_first = study.left_out.sorted_by(echo => -echo.points)
-  Listing.new("Left out of it (dashed arcs)", heaviest_first, study.passage.lines, isolated)
+  Listing.new("Left out of it (dashed arcs)", groups.left_out(study), study.passage.lines, isolated)
 }
 
-pub fn Listing.new(name: Str, listed: [Echo], lines: [Line], isolated: Set<Size>) -> Listing {
+pub fn Listing.new(name: Str, listed: [Group], lines: [Line], isolated: Set<Size>) -> Listing {
   claim result.heading.starts_with(name)
-  claim every echo in listed { result.shows(lines, isolated, echo) }
-
-  numbers = listed_numbers(lines, isolated)
-  groups = by_row(listed)
-  var rows = List<Row>()
-  for key, group in groups {
-    invariant every echo in listed {
-      _rest.has((echo.tags, echo.points)) or any row in rows { row.shows(lines, isolated, echo) }
-    }
-
-    row = Row.new(key.0, key.1, group, numbers)
-    prove every echo in group { row.shows(lines, isolated, echo) }
-    rows.push(row)
+  claim every echo: Echo {
+    if listed.any(group => group.holds(echo)) { result.shows(lines, isolated, echo) }
   }
 
-  count = if listed.is_empty() { "none" } else { listed.size.with_noun("echo", "echoes") }
-  Listing { heading: "{name}: {count}", rows }
+  numbers = listed_numbers(lines, isolated)
+  echo_count = listed.sum(group => group.pairs.size)
+  count = if echo_count == 0 { "none" } else { echo_count.with_noun("echo", "echoes") }
+  Listing { heading: "{name}: {count}", rows: listed.map(group => Row.new(group, numbers)) }
 }
 
-fn by_row(listed: [Echo]) -> Map<(List<Text>, Int), List<Echo>> {
-  listed.group_by(echo => (echo.tags, echo.points))
-}
-
-fn Row.new(tags: [Text], points: Int, group: [Echo], numbers: [Text]) -> Row {
+fn Row.new(group: Group, numbers: [Text]) -> Row {
+  Group { tags, points, pairs } = group
   Row {
     tags: tags.join(", "),
-    points: points.with_noun("point", "points") + if group.size > 1 { " each" } else { "" },
-    pairs: group.map(echo => pair_text(numbers[echo.pair.first], numbers[echo.pair.second])),
+    points: points.with_noun("point", "points") + if pairs.size > 1 { " each" } else { "" },
+    pairs: pairs.map(pair => pair_text(numbers[pair.first], numbers[pair.second])),
   }
 }
 
@@ -79,12 +66,11 @@ pub fn isolated_lines(study: Study, sheet: Direction) -> Set<Size> {
   // others in that row then have to be read that way in every other place too.
   var isolated = Set<Size>()
   if sheet is :ltr or not lines.any(line => turns_with_its_row(line.number)) { return isolated }
-  rows = by_row(study.chosen.brackets).values()
-    + by_row(study.left_out).values()
-    + by_row(study.other.brackets).values()
-    + [study.other_centers()]
+  grouped =
+    groups.of(study.chosen.brackets) + groups.left_out(study) + groups.of(study.other.brackets)
+  rows = grouped.map(group => group.pairs) + [study.other_centers().map(echo => echo.pair)]
   for row in rows {
-    listed: List<Size> = row.flat_map(echo => [echo.pair.first, echo.pair.second])
+    listed: List<Size> = row.flat_map(pair => [pair.first, pair.second])
     if listed.any(at => has_letter(lines[at].number)) {
       isolated.extend(listed.filter(at => turns_with_its_row(lines[at].number)))
     }

@@ -1,7 +1,8 @@
 // Writes the outline as plain text, for `--outline`. Nothing here depends on the direction of the
 // wording, which is left to the scholar's editor.
 import ./chance { Trial }
-import ./echoes { Echo }
+import ./echoes { Echo, Pair }
+import ./groups
 import ./outline { Place }
 import ./passage { Line, Written, written }
 import ./phrases
@@ -67,38 +68,36 @@ fn line_row(line: Line, place: Place, brackets: [Echo]) -> Text {
 
 // An outline is read without its sheet, so it would overstate its case without these two lists.
 fn left_out(study: Study) -> Text {
-  claim every echo in study.left_out { names(result.bytes, study.passage.lines, echo) }
+  claim every echo in study.left_out { names(result.bytes, study.passage.lines, echo.pair) }
 
   if study.left_out.is_empty() { return "" }
   var text = "\nLeft out: {study.left_out.size.with_noun("echo", "echoes")}\n"
-  groups = study.left_out.sorted_by(echo => -echo.points).group_by(echo => echo.tags)
-  for tags, group in groups {
-    invariant every echo in study.left_out {
-      _rest.has(echo.tags) or names(text.bytes, study.passage.lines, echo)
+  listed = groups.left_out(study)
+  for at, group in listed {
+    invariant every done in listed[..at] {
+      every pair in done.pairs { names(text.bytes, study.passage.lines, pair) }
     }
 
-    text.add("{tag_list(tags)} {pair_list(group, study.passage.lines)}\n")
-    prove every echo in group { names(text.bytes, study.passage.lines, echo) }
+    text.add("{tag_list(group.tags)} {pair_list(group.pairs, study.passage.lines)}\n")
+    prove every pair in group.pairs { names(text.bytes, study.passage.lines, pair) }
   }
 
   text
 }
 
 fn other_centers(study: Study) -> Text {
-  claim every echo in study.other_centers() { names(result.bytes, study.passage.lines, echo) }
+  claim every echo in study.other_centers() { names(result.bytes, study.passage.lines, echo.pair) }
 
-  others = study.other_centers()
+  others = study.other_centers().map(echo => echo.pair)
   if others.is_empty() { return "" }
   "\n{phrases.equal_centers(others.size)}\n"
     + "{phrases.other_centers_heading}: {pair_list(others, study.passage.lines)}\n"
 }
 
-fn pair_list(listed: [Echo], lines: [Line]) -> Text {
-  claim every echo in listed { names(result.bytes, lines, echo) }
+fn pair_list(pairs: [Pair], lines: [Line]) -> Text {
+  claim every pair in pairs { names(result.bytes, lines, pair) }
 
-  listed
-    .map(echo => "{lines[echo.pair.first].number} & {lines[echo.pair.second].number}")
-    .join(", ")
+  pairs.map(pair => "{lines[pair.first].number} & {lines[pair.second].number}").join(", ")
 }
 
 fn tag_list(tags: [Text]) -> Text { "[{tags.join(", ")}]" }
@@ -116,10 +115,10 @@ pub spec fn quotes(text: [u8], lines: [Written]) -> Bool {
   }
 }
 
-// The text has the numbers of the echo's two lines, as in "4a & 6a".
-spec fn names(text: [u8], lines: [Line], echo: Echo) -> Bool {
-  first = lines.get(echo.pair.first) else return false
-  second = lines.get(echo.pair.second) else return false
+// The text has the numbers of the two lines, as in "4a & 6a".
+spec fn names(text: [u8], lines: [Line], pair: Pair) -> Bool {
+  first = lines.get(pair.first) else return false
+  second = lines.get(pair.second) else return false
   text.contains(first.number.bytes + " & " + second.number.bytes)
 }
 

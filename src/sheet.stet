@@ -6,6 +6,7 @@ import ./directions { Direction }
 import ./drawing { Caption, Drawing, Mark, Panel, Point, Stroke, Style, gray, hairline, ink }
 import ./echoes { full_points }
 import ./figure
+import ./groups
 import ./lists { Listing }
 import ./passage { written }
 import ./patterns { Arrangement }
@@ -100,13 +101,18 @@ fn Page.add_lists(edit self, study: Study, isolated: Set<Size>) {
   if study.echo_count() > 0 {
     lines = study.passage.lines
     @add_list(
-      Listing("In the {study.chosen.shape.name} pattern", study.chosen.brackets, lines, isolated)
+      Listing(
+        "In the {study.chosen.shape.name} pattern",
+        groups.of(study.chosen.brackets),
+        lines,
+        isolated,
+      )
     )
     spec start = all_text(@marks).size
     @add_list(lists.left_out(study, isolated))
     @add_other_centers(study, isolated)
     other_name = "For comparison, the best {study.other.shape.name} pattern"
-    @add_list(Listing(other_name, study.other.brackets, lines, isolated))
+    @add_list(Listing(other_name, groups.of(study.other.brackets), lines, isolated))
     prove appears_at(all_text(@marks), lists.left_out(study, isolated).printed(), start)
   }
 
