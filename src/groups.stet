@@ -21,6 +21,33 @@ pub fn left_out(study: Study) -> List<Group> {
   of(study.left_out.sorted_by(echo => -echo.points))
 }
 
+// All of the sheet's lists that name lines. The page draws its lists from this, and the same value
+// decides how the lines' numbers are shown, so the two can't disagree about what shares a row.
+pub data Lists {
+  chosen: List<Group>,
+  left_out: List<Group>,
+  other_centers: List<Pair>,  // These aren't grouped by their tags, so that they stay in order.
+  other: List<Group>,
+}
+
+pub fn Lists.new(study: Study) -> Lists {
+  claim every echo in study.left_out { result.left_out.any(group => group.holds(echo)) }
+
+  Lists {
+    chosen: of(study.chosen.brackets),
+    left_out: left_out(study),
+    other_centers: study.other_centers().map(echo => echo.pair),
+    other: of(study.other.brackets),
+  }
+}
+
+// The pairs of lines in each row of every list.
+pub fn Lists.rows(self) -> List<List<Pair>> {
+  // With no `..` in the pattern, a list that's added to the type has to be added here too.
+  Lists { chosen, left_out: unbracketed, other_centers, other } = self
+  (chosen + unbracketed + other).map(group => group.pairs) + [other_centers]
+}
+
 pub spec fn Group.holds(self, echo: Echo) -> Bool {
   @tags == echo.tags and @points == echo.points and @pairs.has(echo.pair)
 }

@@ -1,7 +1,7 @@
 // Words the sheet's lists of echoes, and decides how the whole sheet shows its lines' numbers.
 import ./directions { Direction }
-import ./echoes { Echo }
-import ./groups { Group }
+import ./echoes { Echo, Pair }
+import ./groups { Group, Lists }
 import ./passage { Line }
 import ./study { Study }
 
@@ -10,11 +10,17 @@ pub data Row { tags: Text, points: Text, pairs: List<Text> }
 
 pub data Listing { heading: Text, rows: List<Row> }
 
-pub fn left_out(study: Study, isolated: Set<Size>) -> Listing {
+pub fn left_out(listed: Lists, lines: [Line], isolated: Set<Size>) -> Listing {
   claim result.heading.starts_with("Left out")
-  claim every echo in study.left_out { result.shows(study.passage.lines, isolated, echo) }
 
-  Listing.new("Left out of it (dashed arcs)", groups.left_out(study), study.passage.lines, isolated)
+  Listing.new("Left out of it (dashed arcs)", listed.left_out, lines, isolated)
+}
+
+pub proof fn every_left_out_echo_is_listed(study: Study, isolated: Set<Size>) {
+  spec lines = study.passage.lines
+  claim if Lists.new(study) returns listed and left_out(listed, lines, isolated) returns listing {
+    every echo in study.left_out { listing.shows(lines, isolated, echo) }
+  }
 }
 
 pub fn Listing.new(name: Str, listed: [Group], lines: [Line], isolated: Set<Size>) -> Listing {
@@ -38,24 +44,19 @@ fn Row.new(group: Group, numbers: [Text]) -> Row {
   }
 }
 
-// The other centers' line numbers. They aren't grouped by their tags, so that they stay in order.
-pub fn other_centers(study: Study, isolated: Set<Size>) -> Text {
-  numbers = listed_numbers(study.passage.lines, isolated)
-  study.other_centers()
-    .map(echo => pair_text(numbers[echo.pair.first], numbers[echo.pair.second]))
-    .join(",  ")
+pub fn other_centers(listed: Lists, lines: [Line], isolated: Set<Size>) -> Text {
+  numbers = listed_numbers(lines, isolated)
+  listed.other_centers.map(pair => pair_text(numbers[pair.first], numbers[pair.second])).join(",  ")
 }
 
 // The lines whose numbers go between Unicode's isolating marks, wherever the sheet shows them.
-pub fn isolated_lines(study: Study, sheet: Direction) -> Set<Size> {
-  spec is_plain = every line in study.passage.lines { line.number.is_ascii() }
+pub fn isolated_lines(lines: [Line], listed: Lists, sheet: Direction) -> Set<Size> {
+  spec is_plain = every line in lines { line.number.is_ascii() }
   claim if not is_plain {
-    every at in 0..study.passage.lines.size { result.has(at) }
+    every at in 0..lines.size { result.has(at) }
   }
 
   claim if is_plain and sheet == :ltr { result.is_empty() }
-
-  lines = study.passage.lines
 
   // Numbers such as 3a and 4ב would be shuffled with their neighbors in a list.
   if not lines.all(line => line.number.is_ascii()) {
@@ -66,13 +67,10 @@ pub fn isolated_lines(study: Study, sheet: Direction) -> Set<Size> {
   // others in that row then have to be read that way in every other place too.
   var isolated = Set<Size>()
   if sheet is :ltr or not lines.any(line => turns_with_its_row(line.number)) { return isolated }
-  grouped =
-    groups.of(study.chosen.brackets) + groups.left_out(study) + groups.of(study.other.brackets)
-  rows = grouped.map(group => group.pairs) + [study.other_centers().map(echo => echo.pair)]
-  for row in rows {
-    listed: List<Size> = row.flat_map(pair => [pair.first, pair.second])
-    if listed.any(at => has_letter(lines[at].number)) {
-      isolated.extend(listed.filter(at => turns_with_its_row(lines[at].number)))
+  for row in listed.rows() {
+    named: List<Size> = row.flat_map(pair => [pair.first, pair.second])
+    if named.any(at => has_letter(lines[at].number)) {
+      isolated.extend(named.filter(at => turns_with_its_row(lines[at].number)))
     }
   }
 

@@ -161,7 +161,7 @@ test "a long list of centers wraps, and loses none" {
 // The lines all share a tag, and their numbers are as a right-to-left sheet lists them.
 fn listed(numbers: [Str]) -> List<Text> {
   lines = numbers.map(number => tagged_line(number, "א", ["a"]))
-  listed_numbers(lines, isolated_lines(study_of_lines(lines), :rtl))
+  listed_numbers(lines, isolated_lines(lines, Lists.new(study_of_lines(lines)), :rtl))
 }
 
 expect listed(["2א"]) == ["\u{2068}2א\u{2069}"]

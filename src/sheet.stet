@@ -6,9 +6,9 @@ import ./directions { Direction }
 import ./drawing { Caption, Drawing, Mark, Panel, Point, Stroke, Style, gray, hairline, ink }
 import ./echoes { full_points }
 import ./figure
-import ./groups
+import ./groups { Lists }
 import ./lists { Listing }
-import ./passage { written }
+import ./passage { Line, written }
 import ./patterns { Arrangement }
 import ./phrases
 import ./reading { all_text, go_down, has_text, passage_rows, spell }
@@ -31,14 +31,15 @@ pub fn draw(study: Study, wanted: Direction? = none, trial: Trial? = none) -> Dr
 
   // The list of left-out echoes is on the sheet whole, under its heading.
   claim if study.left_out.size > 0 {
-    has_text(
-      result.marks,
-      lists.left_out(study, lists.isolated_lines(study, result.direction)).printed(),
-    )
+    lines = study.passage.lines
+    listed = Lists.new(study)
+    isolated = lists.isolated_lines(lines, listed, result.direction)
+    has_text(result.marks, lists.left_out(listed, lines, isolated).printed())
   }
 
   direction = wanted else directions.of_passage(study.passage.lines.map(line => line.wording))
-  isolated = lists.isolated_lines(study, direction)
+  listed = Lists.new(study)
+  isolated = lists.isolated_lines(study.passage.lines, listed, direction)
   title = study.passage.title else "Passage structure"
   plan = figure.Plan.new(study, margin)
   var page = Page { direction, content_width: max(plan.end - margin, min_content_width) }
@@ -47,7 +48,7 @@ pub fn draw(study: Study, wanted: Direction? = none, trial: Trial? = none) -> Dr
   page.add_rule()
   page.y = plan.draw(study, direction, isolated, page.y, edit page.marks)
   page.add_rule()
-  page.add_lists(study, isolated)
+  page.add_lists(study, listed, isolated)
   if trial is some(:tested(tally)) { page.add_chart(tally) }
   page.add_scoring_note()
   Drawing {
@@ -94,26 +95,22 @@ fn Page.add_bar(edit self, study: Study, arrangement: Arrangement, color: Str) {
   @y = @add_last_column(:note, score, bar_start + bar_width + 10, ink)
 }
 
-fn Page.add_lists(edit self, study: Study, isolated: Set<Size>) {
-  claim if study.left_out.size > 0 { has_text(@marks, lists.left_out(study, isolated).printed()) }
+fn Page.add_lists(edit self, study: Study, listed: Lists, isolated: Set<Size>) {
+  claim if study.left_out.size > 0 {
+    has_text(@marks, lists.left_out(listed, study.passage.lines, isolated).printed())
+  }
+
   claim passage_rows(@marks) == passage_rows(old @marks)
 
   if study.echo_count() > 0 {
     lines = study.passage.lines
-    @add_list(
-      Listing(
-        "In the {study.chosen.shape.name} pattern",
-        groups.of(study.chosen.brackets),
-        lines,
-        isolated,
-      )
-    )
+    @add_list(Listing("In the {study.chosen.shape.name} pattern", listed.chosen, lines, isolated))
     spec start = all_text(@marks).size
-    @add_list(lists.left_out(study, isolated))
-    @add_other_centers(study, isolated)
+    @add_list(lists.left_out(listed, lines, isolated))
+    @add_other_centers(listed, lines, isolated)
     other_name = "For comparison, the best {study.other.shape.name} pattern"
-    @add_list(Listing(other_name, groups.of(study.other.brackets), lines, isolated))
-    prove appears_at(all_text(@marks), lists.left_out(study, isolated).printed(), start)
+    @add_list(Listing(other_name, listed.other, lines, isolated))
+    prove appears_at(all_text(@marks), lists.left_out(listed, lines, isolated).printed(), start)
   }
 
   lone_tags = study.lone_tags()
@@ -170,13 +167,13 @@ fn Page.add_list(edit self, listing: Listing) {
   @y += 14
 }
 
-fn Page.add_other_centers(edit self, study: Study, isolated: Set<Size>) {
+fn Page.add_other_centers(edit self, listed: Lists, lines: [Line], isolated: Set<Size>) {
   claim passage_rows(@marks) == passage_rows(old @marks)
   claim all_text(old @marks).is_prefix_of(all_text(@marks))
 
-  if study.other_centers().is_empty() { return }
+  if listed.other_centers.is_empty() { return }
   @add_paragraph(:heading, phrases.other_centers_heading, ink)
-  @add_paragraph(:listed_lines, lists.other_centers(study, isolated), ink)
+  @add_paragraph(:listed_lines, lists.other_centers(listed, lines, isolated), ink)
   @y += 14
 }
 
