@@ -164,7 +164,8 @@ removing the space around a line's wording.
 
 Proved, from the file to the drawing:
 - If a file is accepted, the drawing has each numbered row's number and wording, once and unchanged
-  but for the space around it, from top to bottom in the file's order.
+  but for the space around it, from top to bottom in the file's order. A number may be between
+  invisible marks that set its direction.
 - No row of an accepted file hides another behind an unusual kind of line break.
 
 Proved of the analysis, given the tags that were read for each line:

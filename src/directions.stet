@@ -27,9 +27,6 @@ pub fn keep_together(text: Str, row: Direction) -> Text {
   "{opening}{text}\u{2069}"
 }
 
-// A viewer shows the result the same way in a row of either direction, whatever is beside it.
-pub fn isolate(text: Str) -> Text { "\u{2068}{text}\u{2069}" }
-
 fn count_letters(text: Str, direction: Direction) -> Int {
   var count = 0
   for c in text.chars {

@@ -50,7 +50,6 @@ pub data Caption {
   align: Align = :start,
   // For a row of a longer text. By default, the row's letters decide.
   direction: Direction? = none,
-  is_isolated: Bool = false,  // For a line's number that the lists put between isolating marks.
 }
 
 pub data Stroke { class: Text, points: List<Point>, color: Text, thickness: Int = 1 }
@@ -102,8 +101,6 @@ fn Drawing.caption_element(self, caption: Caption) -> Html {
   // A tag holds no comma, so these pieces are the row's tags.
   shown: Text = if style is :tag | :listed_tags {
     text.split_text(", ").map(tag => directions.keep_together(tag, direction)).join(", ")
-  } else if caption.is_isolated {
-    directions.isolate(text)
   } else {
     text
   }

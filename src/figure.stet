@@ -4,10 +4,11 @@
 import ./directions { Direction }
 import ./drawing { Arc, Caption, Mark, Panel, Point, Stroke, Style, gray }
 import ./echoes { Echo }
+import ./numbers { Numbers }
 import ./outline { End, Place, Turn }
 import ./passage { Line, written }
 import ./phrases
-import ./reading { go_down, numbered, passage_rows, spell, spoken }
+import ./reading { go_down, labeled, numbered, passage_rows, spoken }
 import ./study { Study }
 
 const indent = 30
@@ -106,12 +107,14 @@ pub fn Plan.draw(
   self,
   study: Study,
   sheet_direction: Direction,
-  isolated: Set<Size>,
+  numbers: Numbers,
   top: Int,
   edit marks: List<Mark>,
 ) -> Int {
-  proved require passage_rows(marks).is_empty()
-  claim spell(passage_rows(marks), written(study.passage.lines)) and go_down(passage_rows(marks))
+  proved require passage_rows(marks).is_empty() and numbers.labels.size == study.passage.lines.size
+  claim passage_rows(marks).flat_map(row => spoken(row))
+    == labeled(numbers.labels, written(study.passage.lines))
+  claim go_down(passage_rows(marks))
 
   turn = outline.turn(study)
   bands = @bands(study, turn, top)
@@ -120,32 +123,34 @@ pub fn Plan.draw(
     @draw_bracket(index, bracket, bands, sheet_direction, edit marks)
   }
 
-  @draw_left_out(study, isolated, bands, edit marks)
+  @draw_left_out(study, numbers, bands, edit marks)
   for at, line in study.passage.lines {
-    invariant spell(passage_rows(marks), written(study.passage.lines[..at]))
+    invariant passage_rows(marks).flat_map(row => spoken(row))
+      == labeled(numbers.labels, written(study.passage.lines[..at]))
     invariant if passage_rows(marks).last() is some(last) {
       at > 0 and last.at.y <= bands[at - 1].last_y()
     }
 
-    captions = @line_captions(line, isolated.has(at), @places[at].depth, bands[at], sheet_direction)
+    captions =
+      @line_captions(line, numbers.labels[at], @places[at].depth, bands[at], sheet_direction)
     marks.append(captions)
   }
 
   bands.last()?.bottom else top
 }
 
-// A line's number, and then its rows of wording.
+// The label of a line's number, and then its rows of wording.
 fn Plan.line_captions(
   self,
   line: Line,
-  is_number_isolated: Bool,
+  label: Str,
   depth: Size,
   band: Band,
   sheet_direction: Direction,
 ) -> List<Mark> {
   spec rows = passage_rows(result)
   claim rows.flat_map(row => spoken(row))
-    == numbered(line.number.bytes) + band.rows.flat_map(row => row.bytes)
+    == numbered(label.bytes) + band.rows.flat_map(row => row.bytes)
   claim go_down(rows) and rows.size > 0 and rows[0].style == :number and rows[0].at.y == band.y
   claim rows[rows.size - 1].at.y == band.last_y()
 
@@ -154,10 +159,9 @@ fn Plan.line_captions(
   marks.push(:caption(Caption {
     style: :number,
     at: number_at,
-    text: line.number,
+    text: label,
     color: gray,
     align: :end,
-    is_isolated: is_number_isolated,
   }))
 
   x = @wording_start + depth * indent
@@ -166,7 +170,7 @@ fn Plan.line_captions(
     spec done = passage_rows(marks)
 
     invariant done.flat_map(caption => spoken(caption))
-      == numbered(line.number.bytes) + band.rows[..row].flat_map(part => part.bytes)
+      == numbered(label.bytes) + band.rows[..row].flat_map(part => part.bytes)
     invariant go_down(done)
       and done.size == row + 1
       and done[0].style == :number
@@ -296,13 +300,7 @@ fn Plan.draw_turn(self, study: Study, turn: Turn, bands: [Band], edit marks: Lis
   marks.push(:caption(Caption { style: :landmark, at, text, color: center_color }))
 }
 
-fn Plan.draw_left_out(
-  self,
-  study: Study,
-  isolated: Set<Size>,
-  bands: [Band],
-  edit marks: List<Mark>,
-) {
+fn Plan.draw_left_out(self, study: Study, numbers: Numbers, bands: [Band], edit marks: List<Mark>) {
   claim passage_rows(marks) == passage_rows(old marks)
 
   var touched = Set<Size>()
@@ -318,15 +316,7 @@ fn Plan.draw_left_out(
 
   for line in touched {
     at = Point { x: @arcs_start - gap / 2, y: bands[line].y }
-    text = study.passage.lines[line].number
-    is_isolated = isolated.has(line)
-    marks.push(:caption(Caption {
-      style: :arc_end,
-      at,
-      text,
-      color: gray,
-      align: :end,
-      is_isolated,
-    }))
+    text = numbers.labels[line]
+    marks.push(:caption(Caption { style: :arc_end, at, text, color: gray, align: :end }))
   }
 }

@@ -1,9 +1,8 @@
 // These tests read the lists off a whole sheet.
 import ./model { Link }
+import ./passage { Line }
 import ./patterns { Shape }
-import ./samples {
-  Scheme, generated_lines, lines_of, study_of_lines, tagged_line, with_long_tags, with_own_numbers,
-}
+import ./samples { Scheme, generated_lines, lines_of, with_long_tags, with_own_numbers }
 import ./views { View, sheet_of }
 
 // The lists of echoes.
@@ -157,16 +156,3 @@ test "a long list of centers wraps, and loses none" {
   expected: List<Text> = List.filled_by(40, at => "{2 * at + 2} & {2 * at + 3}")
   expect sheet.pairs(centers_heading) == expected.filter(pair => pair != "40 & 41")
 }
-
-// The lines all share a tag, and their numbers are as a right-to-left sheet lists them.
-fn listed(numbers: [Str]) -> List<Text> {
-  lines = numbers.map(number => tagged_line(number, "א", ["a"]))
-  listed_numbers(lines, isolated_lines(lines, Lists.new(study_of_lines(lines)), :rtl))
-}
-
-expect listed(["2א"]) == ["\u{2068}2א\u{2069}"]
-expect listed(["1", "2א"])[0] == "\u{2068}1\u{2069}"
-expect listed(["9:6a"]) == ["9:6a"]
-expect listed(["1.", "2."]) == ["1.", "2."]
-expect listed(["9:5-6", "9:7a"]) == ["9:5-6", "9:7a"]
-expect listed(["1.", "2a."]) == ["\u{2068}1.\u{2069}", "2a."]

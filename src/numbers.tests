@@ -1,9 +1,19 @@
-// How a sheet shows its lines' numbers.
-import ./directions { Direction }
-import ./passage { Line }
 import ./patterns { Shape }
 import ./samples { Scheme, generated_lines, lines_of, study_of_lines, tagged_line }
 import ./sheet { draw }
+
+// The lines all share a tag, and are on a right-to-left sheet.
+fn labels_of(numbers: [Str]) -> List<Text> {
+  lines = numbers.map(number => tagged_line(number, "א", ["a"]))
+  Numbers.new(lines, Lists.new(study_of_lines(lines)), :rtl).labels
+}
+
+expect labels_of(["2א"]) == ["\u{2068}2א\u{2069}"]
+expect labels_of(["1", "2א"])[0] == "\u{2068}1\u{2069}"
+expect labels_of(["9:6a"]) == ["9:6a"]
+expect labels_of(["1.", "2."]) == ["1.", "2."]
+expect labels_of(["9:5-6", "9:7a"]) == ["9:5-6", "9:7a"]
+expect labels_of(["1.", "2a."]) == ["\u{2068}1.\u{2069}", "2a."]
 
 // What may follow a number's first digits. `own` is how a viewer reads that number between
 // isolating marks, and `can_turn` is whether it looks different when it's read the other way.

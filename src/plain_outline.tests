@@ -6,8 +6,8 @@ import ./patterns { Shape }
 import ./samples {
   Scheme, generated_lines, lines_of, study_of, study_of_lines, with_long_tags, with_own_numbers,
 }
-import ./views { View }
 import ./sheet
+import ./views { View }
 
 // The rows under the headline, up to the next blank one.
 fn passage_rows(study: Study) -> List<Text> {

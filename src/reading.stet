@@ -11,9 +11,29 @@ pub spec fn passage_rows(marks: [Mark]) -> [Caption] {
   })
 }
 
-// The rows spell out the lines: each number, and then all of that line's wording.
+// The rows spell out the lines: a label for each number, and then all of that line's wording.
 pub spec fn spell(rows: [Caption], lines: [Written]) -> Bool {
-  rows.flat_map(row => spoken(row)) == lines.flat_map(line => numbered(line.number) + line.wording)
+  any labels: [Text] {
+    labels.size == lines.size
+      and (every at, line in lines { is_label_of(labels[at].bytes, line.number) })
+      and rows.flat_map(row => spoken(row)) == labeled(labels, lines)
+  }
+}
+
+// A label has the whole number, and nothing else that a reader can see.
+pub spec fn is_label_of(label: [u8], number: [u8]) -> Bool {
+  label == number or label == between_marks(number)
+}
+
+pub spec fn between_marks(number: [u8]) -> [u8] { "\u{2068}".bytes + number + "\u{2069}" }
+
+// Each line's label, and then its wording.
+pub spec fn labeled(labels: [Text], lines: [Written]) -> [u8] {
+  decreases lines.size
+
+  last = lines.last() else return []
+  label = labels.get(lines.size - 1) else return []
+  labeled(labels, lines[..lines.size - 1]) + numbered(label.bytes) + last.wording
 }
 
 pub spec fn spoken(row: Caption) -> [u8] {

@@ -8,10 +8,11 @@ import ./echoes { full_points }
 import ./figure
 import ./groups { Lists }
 import ./lists { Listing }
-import ./passage { Line, written }
+import ./numbers { Numbers }
+import ./passage { written }
 import ./patterns { Arrangement }
 import ./phrases
-import ./reading { all_text, go_down, has_text, passage_rows, spell }
+import ./reading { all_text, go_down, has_text, labeled, passage_rows, spell, spoken }
 import ./study { Study }
 
 const margin = 40
@@ -31,24 +32,29 @@ pub fn draw(study: Study, wanted: Direction? = none, trial: Trial? = none) -> Dr
 
   // The list of left-out echoes is on the sheet whole, under its heading.
   claim if study.left_out.size > 0 {
-    lines = study.passage.lines
     listed = Lists.new(study)
-    isolated = lists.isolated_lines(lines, listed, result.direction)
-    has_text(result.marks, lists.left_out(listed, lines, isolated).printed())
+    numbers = Numbers.new(study.passage.lines, listed, result.direction)
+    has_text(result.marks, lists.left_out(listed, numbers).printed())
   }
+
+  // The lines have the same labels as that list.
+  claim passage_rows(result.marks).flat_map(row => spoken(row)) == labeled(
+    Numbers.new(study.passage.lines, Lists.new(study), result.direction).labels,
+    written(study.passage.lines),
+  )
 
   direction = wanted else directions.of_passage(study.passage.lines.map(line => line.wording))
   listed = Lists.new(study)
-  isolated = lists.isolated_lines(study.passage.lines, listed, direction)
+  numbers = Numbers.new(study.passage.lines, listed, direction)
   title = study.passage.title else "Passage structure"
   plan = figure.Plan.new(study, margin)
   var page = Page { direction, content_width: max(plan.end - margin, min_content_width) }
   page.add_paragraph(:title, title, ink)
   page.add_comparison(study, trial)
   page.add_rule()
-  page.y = plan.draw(study, direction, isolated, page.y, edit page.marks)
+  page.y = plan.draw(study, direction, numbers, page.y, edit page.marks)
   page.add_rule()
-  page.add_lists(study, listed, isolated)
+  page.add_lists(study, listed, numbers)
   if trial is some(:tested(tally)) { page.add_chart(tally) }
   page.add_scoring_note()
   Drawing {
@@ -95,22 +101,18 @@ fn Page.add_bar(edit self, study: Study, arrangement: Arrangement, color: Str) {
   @y = @add_last_column(:note, score, bar_start + bar_width + 10, ink)
 }
 
-fn Page.add_lists(edit self, study: Study, listed: Lists, isolated: Set<Size>) {
-  claim if study.left_out.size > 0 {
-    has_text(@marks, lists.left_out(listed, study.passage.lines, isolated).printed())
-  }
-
+fn Page.add_lists(edit self, study: Study, listed: Lists, numbers: Numbers) {
+  claim if study.left_out.size > 0 { has_text(@marks, lists.left_out(listed, numbers).printed()) }
   claim passage_rows(@marks) == passage_rows(old @marks)
 
   if study.echo_count() > 0 {
-    lines = study.passage.lines
-    @add_list(Listing("In the {study.chosen.shape.name} pattern", listed.chosen, lines, isolated))
+    @add_list(Listing("In the {study.chosen.shape.name} pattern", listed.chosen, numbers))
     spec start = all_text(@marks).size
-    @add_list(lists.left_out(listed, lines, isolated))
-    @add_other_centers(listed, lines, isolated)
+    @add_list(lists.left_out(listed, numbers))
+    @add_other_centers(listed, numbers)
     other_name = "For comparison, the best {study.other.shape.name} pattern"
-    @add_list(Listing(other_name, listed.other, lines, isolated))
-    prove appears_at(all_text(@marks), lists.left_out(listed, lines, isolated).printed(), start)
+    @add_list(Listing(other_name, listed.other, numbers))
+    prove appears_at(all_text(@marks), lists.left_out(listed, numbers).printed(), start)
   }
 
   lone_tags = study.lone_tags()
@@ -167,13 +169,13 @@ fn Page.add_list(edit self, listing: Listing) {
   @y += 14
 }
 
-fn Page.add_other_centers(edit self, listed: Lists, lines: [Line], isolated: Set<Size>) {
+fn Page.add_other_centers(edit self, listed: Lists, numbers: Numbers) {
   claim passage_rows(@marks) == passage_rows(old @marks)
   claim all_text(old @marks).is_prefix_of(all_text(@marks))
 
   if listed.other_centers.is_empty() { return }
   @add_paragraph(:heading, phrases.other_centers_heading, ink)
-  @add_paragraph(:listed_lines, lists.other_centers(listed, lines, isolated), ink)
+  @add_paragraph(:listed_lines, lists.other_centers(listed, numbers), ink)
   @y += 14
 }
 
