@@ -53,7 +53,7 @@ pub fn Grid.new(line_count: Size, echoes: [Echo]) -> Grid {
 
 pub spec fn total(brackets: [Echo]) -> Int { brackets.sum(bracket => bracket.points) }
 
-spec fn Grid.allows(self, shape: Shape, brackets: [Echo]) -> Bool {
+pub spec fn Grid.allows(self, shape: Shape, brackets: [Echo]) -> Bool {
   forms(shape, brackets) and every bracket in brackets { @echoes.has(bracket) }
 }
 
@@ -314,57 +314,7 @@ fn Grid.echo_at(self, pair: Pair) -> Echo {
   @echoes.first_where(echo => echo.pair == pair) else panic("only an echo puts points in the grid")
 }
 
-// The echo is the innermost bracket of some mirror that scores `points`.
-pub spec fn Grid.is_center(self, echo: Echo, points: Int) -> Bool {
-  any mirror: [Echo] {
-    @allows(:mirrored, mirror) and total(mirror) == points and mirror.last() == echo
-  }
-}
-
-// Returns the innermost bracket of each mirror that scores `best`, the most that any mirror does.
-// Such an echo makes up that score together with the best brackets around it.
-pub fn Grid.centers(self, best: Int) -> List<Echo> {
-  proved require @is_unbeaten(:mirrored, best)
-  claim in_order(result)
-  claim every echo: Echo { result.has(echo) == @is_center(echo, best) }
-
-  var centers = List<Echo>(), first = 0, outer = List.filled(@weights.points.size, 0)
-  for at, echo in @echoes {
-    invariant @weights.is_outer_row(first, outer)
-    invariant first == if at == 0 { 0 } else { @echoes[at - 1].pair.first }
-    invariant centers == @echoes[..at].filter(done => @most_with(done) == best)
-
-    while first < echo.pair.first {
-      outer = @weights.outer_row(first, outer)
-      first += 1
-    }
-
-    if echo.points + outer[echo.pair.second] == best { centers.push(echo) }
-  }
-
-  prove every echo: Echo { centers.has(echo) == @is_center(echo, best) } by {
-    a_center_makes_up_the_best(self, echo, best)
-  }
-
-  centers
-}
-
-// `above` has, for each later line, the most points that a mirror can have around that line and
-// `first`. Returns the same for the line after `first`.
-fn Weights.outer_row(self, first: Size, above: [Int]) -> List<Int> {
-  proved require first < @points.size and @is_outer_row(first, above)
-  claim @is_outer_row(first + 1, result)
-
-  var scores = List.filled(@points.size, 0)
-  for second in reverse 0..@points.size - 1 {
-    paired = @points[first][second + 1] + above[second + 1]
-    scores[second] = max(paired, max(above[second], scores[second + 1]))
-  }
-
-  scores
-}
-
-// The rest of this file is the proof that the searches miss nothing.
+// The rest of this file is the proof that the search misses nothing.
 
 spec fn Weights.is_split_by(self, halves: Halves) -> Bool {
   halves.rows + halves.columns == @points.size
@@ -452,90 +402,4 @@ spec fn Weights.pairs_from(self, halves: Halves, row: Size, column: Size) -> [Pa
   if most == @most(halves, row + 1, column) { return @pairs_from(halves, row + 1, column) }
   if most == @most(halves, row, column + 1) { return @pairs_from(halves, row, column + 1) }
   [Pair { first: row, second: halves.line_at(column) }] + @pairs_from(halves, row + 1, column + 1)
-}
-
-// The most points that a mirror can have from lines before `first` and after `second`.
-spec fn Weights.around(self, first: Int, second: Int) -> Int {
-  claim result >= 0
-  decreases first + @points.size - second
-
-  if not (0 < first <= @points.size and 0 <= second < @points.size - 1) { return 0 }
-  paired = @points[first - 1][second + 1] + @around(first - 1, second + 1)
-  max(paired, max(@around(first - 1, second), @around(first, second + 1)))
-}
-
-spec fn Weights.is_outer_row(self, first: Int, scores: [Int]) -> Bool {
-  scores.size == @points.size
-    and every second in 0..@points.size { scores[second] == @around(first, second) }
-}
-
-// The most that a mirror can score with this as its innermost bracket.
-spec fn Grid.most_with(self, echo: Echo) -> Int {
-  echo.points + @weights.around(echo.pair.first, echo.pair.second)
-}
-
-spec fn Grid.surrounds(self, mirror: [Echo], first: Int, second: Int) -> Bool {
-  @allows(:mirrored, mirror)
-    and every bracket in mirror { bracket.pair.first < first and second < bracket.pair.second }
-}
-
-proof fn a_center_makes_up_the_best(grid: Grid, echo: Echo, best: Int) {
-  require grid.is_unbeaten(:mirrored, best)
-  claim grid.is_center(echo, best) == (grid.echoes.has(echo) and grid.most_with(echo) == best)
-
-  if grid.echoes.has(echo) {
-    Pair { first, second } = echo.pair
-    best_mirror = grid.mirror_around(first, second) + [echo]
-    prove grid.allows(:mirrored, best_mirror)
-      and total(best_mirror) == grid.most_with(echo)
-      and best_mirror.last() == echo
-    prove every mirror: [Echo] {
-      if grid.allows(:mirrored, mirror) and mirror.last() == echo {
-        total(mirror) <= grid.most_with(echo)
-      }
-    } by {
-      around_bounds(grid, mirror[..mirror.size - 1], first, second)
-    }
-  }
-}
-
-proof fn around_bounds(grid: Grid, mirror: [Echo], first: Int, second: Int) {
-  require 0 <= first < second < grid.weights.points.size and grid.surrounds(mirror, first, second)
-  claim total(mirror) <= grid.weights.around(first, second)
-  decreases first + grid.weights.points.size - second
-
-  if mirror.last() is some(inner) {
-    if inner.pair.first < first - 1 {
-      around_bounds(grid, mirror, first - 1, second)
-    } else if second + 1 < inner.pair.second {
-      around_bounds(grid, mirror, first, second + 1)
-    } else {
-      around_bounds(grid, mirror[..mirror.size - 1], first - 1, second + 1)
-    }
-  }
-}
-
-// Brackets that score what `around` says.
-spec fn Grid.mirror_around(self, first: Int, second: Int) -> [Echo] {
-  claim if first < second { @surrounds(result, first, second) }
-  claim total(result) == @weights.around(first, second) and result.size <= max(first, 0)
-  decreases first + @weights.points.size - second
-
-  if not (0 < first <= @weights.points.size and 0 <= second < @weights.points.size - 1) {
-    return []
-  }
-
-  if @weights.around(first, second) == @weights.around(first - 1, second) {
-    return @mirror_around(first - 1, second)
-  }
-
-  if @weights.around(first, second) == @weights.around(first, second + 1) {
-    return @mirror_around(first, second + 1)
-  }
-
-  outer = @mirror_around(first - 1, second + 1)
-  inner = @echoes.first_where(
-    echo => echo.pair.first == first - 1 and echo.pair.second == second + 1
-  ) else return outer
-  outer + [inner]
 }

@@ -1,5 +1,6 @@
 // Compares the two arrangements of a passage, chooses one to draw, and keeps what it leaves out.
 import ./echoes { Echo, covers, in_order, is_echo, joins, share_a_tag }
+import ./equal_centers
 import ./passage { Line, Passage }
 import ./patterns { Arrangement, Grid, Shape, forms, total }
 
@@ -92,7 +93,12 @@ pub fn Study.new(passage: Passage, wanted: Shape?) -> Study {
   proof grid_is_fair(passage.lines, grid, chosen.shape, chosen.points)
   proof grid_is_fair(passage.lines, grid, other.shape, other.points)
   left_out = grid.echoes.filter(echo => not chosen.brackets.has(echo))
-  centers: List<Echo> = if chosen.shape is :mirrored { grid.centers(chosen.points) } else { [] }
+  centers: List<Echo> = if chosen.shape is :mirrored {
+    equal_centers.find(grid, chosen.points)
+  } else {
+    []
+  }
+
   Study { passage, chosen, other, left_out, centers }
 }
 
