@@ -5,6 +5,7 @@ import ./orders { Limit, Orders }
 import ./passage { Line }
 import ./patterns { Grid, Weights, are_arranged }
 import ./rewriting { are_echoing, earned_by, is_best, is_echoing, is_rewriting, is_table_of }
+import ./search
 import ./study { Study }
 
 // The points of one order's best mirror and best parallel.
@@ -98,8 +99,8 @@ fn score(lines: [Line], weights: Weights, places: [Int], order: [Int]) -> Scores
 
   reordered = weights.reordered(order.map(at => places[at]))
   scores = Scores {
-    mirrored: reordered.best_points(:mirrored),
-    parallel: reordered.best_points(:parallel),
+    mirrored: search.best_points(reordered, :mirrored),
+    parallel: search.best_points(reordered, :parallel),
   }
 
   prove every rewritten: [Line] {

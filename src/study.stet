@@ -3,6 +3,7 @@ import ./echoes { Echo, covers, in_order, is_echo, joins, share_a_tag }
 import ./equal_centers
 import ./passage { Line, Passage }
 import ./patterns { Arrangement, Grid, Shape, forms, total }
+import ./search
 
 // Everything that the sheet reports.
 pub type Study {
@@ -105,11 +106,11 @@ pub fn Study.new(passage: Passage, wanted: Shape?) -> Study {
 // Returns the best mirrored and parallel arrangements. Several brackets that only add up to one
 // echo would look like a pattern, so if neither shape beats that echo, it stands for both.
 fn best_of_each(grid: Grid) -> (Arrangement, Arrangement) {
-  mirrored = grid.best(:mirrored)
-  parallel = grid.best(:parallel)
-  single = grid.best_single(:mirrored)
+  mirrored = search.best(grid, :mirrored)
+  parallel = search.best(grid, :parallel)
+  single = search.best_single(grid, :mirrored)
   if max(mirrored.points, parallel.points) > single.points { return (mirrored, parallel) }
-  (single, grid.best_single(:parallel))
+  (single, search.best_single(grid, :parallel))
 }
 
 // A grid that has all of the passage's echoes leaves no rival out of the search.

@@ -1,15 +1,14 @@
-import ./echoes
 import ./passage { Line }
 import ./samples { Scheme, generated_lines, lines_of }
 
 fn best_of(lines: [Line], shape: Shape) -> Arrangement {
-  Grid.new(lines.size, echoes.find(lines)).best(shape)
+  best(Grid.new(lines.size, echoes.find(lines)), shape)
 }
 
 fn summary(scheme: Str, shape: Shape) -> Text {
-  best = best_of(lines_of(scheme), shape)
-  pairs: List<Text> = best.brackets.map(echo => "{echo.pair.first + 1}-{echo.pair.second + 1}")
-  "{best.points}: {pairs.join(" ")}"
+  found = best_of(lines_of(scheme), shape)
+  pairs: List<Text> = found.brackets.map(echo => "{echo.pair.first + 1}-{echo.pair.second + 1}")
+  "{found.points}: {pairs.join(" ")}"
 }
 
 expect summary("a b c . c b a", :mirrored) == "360: 1-7 2-6 3-5"
@@ -61,8 +60,8 @@ fn most_by_brute_force(shape: Shape, chosen: List<Echo>, rest: [Echo]) -> Int {
 
 test "the search agrees with trying every arrangement" (scheme: Scheme, shape: Shape) {
   lines = generated_lines(scheme)
-  best = best_of(lines, shape)
-  expect spells(shape, best.brackets)
-  expect best.points == best.brackets.sum(echo => echo.points)
-  expect best.points == most_by_brute_force(shape, [], echoes.find(lines))
+  found = best_of(lines, shape)
+  expect spells(shape, found.brackets)
+  expect found.points == found.brackets.sum(echo => echo.points)
+  expect found.points == most_by_brute_force(shape, [], echoes.find(lines))
 }
