@@ -3,10 +3,10 @@ import parallel
 import ./echoes
 import ./orders { Limit, Orders }
 import ./passage { Line }
-import ./patterns { Grid, Weights, are_arranged }
 import ./rewriting { are_echoing, earned_by, is_best, is_echoing, is_rewriting, is_table_of }
 import ./search
 import ./study { Study }
+import ./weights { Grid, Weights }
 
 // The points of one order's best mirror and best parallel.
 data Scores { mirrored: Int, parallel: Int }

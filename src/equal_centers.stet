@@ -1,6 +1,7 @@
 // Finds all the centers that a passage's best mirrors have, each by its innermost bracket.
 import ./echoes { Echo, Pair, in_order }
-import ./patterns { Grid, Weights, total }
+import ./patterns { total }
+import ./weights { Grid, Weights }
 
 // The echo is the innermost bracket of some mirror that scores `points`.
 pub spec fn is_center(grid: Grid, echo: Echo, points: Int) -> Bool {

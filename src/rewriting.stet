@@ -2,7 +2,8 @@
 // of points can be reordered instead. Only claims use this module.
 import ./echoes { Pair, carriers, earned, shared_tags }
 import ./passage { Line }
-import ./patterns { Shape, Weights, are_arranged }
+import ./patterns { Shape, are_arranged }
+import ./weights { Weights }
 
 pub spec fn earned_by(lines: [Line], pairs: [Pair]) -> Int {
   pairs.sum(pair => earned(lines, pair))

@@ -4,7 +4,8 @@
 // half in order. A mirror just reads its second half backward. So one search serves for both: a
 // weighted longest common subsequence of the halves, tried at every split.
 import ./echoes { Echo, Pair }
-import ./patterns { Arrangement, Grid, Shape, Weights, are_arranged, forms, total }
+import ./patterns { Arrangement, Shape, are_arranged, forms, total }
+import ./weights { Grid, Weights }
 
 // The two halves of a split passage. The first half's lines are the rows of the search, and the
 // second half's are its columns.

@@ -2,8 +2,9 @@
 import ./echoes { Echo, covers, in_order, is_echo, joins, share_a_tag }
 import ./equal_centers
 import ./passage { Line, Passage }
-import ./patterns { Arrangement, Grid, Shape, forms, total }
+import ./patterns { Arrangement, Shape, forms, total }
 import ./search
+import ./weights { Grid }
 
 // Everything that the sheet reports.
 pub type Study {
