@@ -3,7 +3,7 @@ import parallel
 import ./echoes
 import ./orders { Limit, Orders }
 import ./passage { Line }
-import ./rewriting { are_echoing, earned_by, is_best, is_echoing, is_rewriting, is_table_of }
+import ./rewriting { are_echoing, earned_by, is_best, is_echoing, is_rewriting, is_full_table }
 import ./search
 import ./study { Study }
 import ./weights { Grid, Weights }
@@ -58,14 +58,14 @@ pub fn Trial.new(study: Study, limit: Limit) -> Trial {
 }
 
 fn weights_of(lines: [Line]) -> Weights {
-  claim is_table_of(lines, result)
+  claim is_full_table(lines, result)
 
   Grid.new(lines.size, echoes.find(lines)).weights
 }
 
 // The positions of the lines that are in some echo.
 fn echoing_places(lines: [Line], weights: Weights) -> List<Int> {
-  proved require is_table_of(lines, weights)
+  proved require is_full_table(lines, weights)
   claim are_echoing(lines, result)
 
   var places = List<Int>()
@@ -83,7 +83,7 @@ fn echoing_places(lines: [Line], weights: Weights) -> List<Int> {
 }
 
 fn has_echo(lines: [Line], weights: Weights, line: Size) -> Bool {
-  proved require is_table_of(lines, weights) and line < lines.size
+  proved require is_full_table(lines, weights) and line < lines.size
   claim result == is_echoing(lines, line)
 
   any other in 0..lines.size { other != line and weights.between(line, other) != 0 }
@@ -91,7 +91,7 @@ fn has_echo(lines: [Line], weights: Weights, line: Size) -> Bool {
 
 // `order` says which of the echoing lines goes in each of their places.
 fn score(lines: [Line], weights: Weights, places: [Int], order: [Int]) -> Scores {
-  proved require is_table_of(lines, weights) and are_echoing(lines, places)
+  proved require is_full_table(lines, weights) and are_echoing(lines, places)
   proved require is_permutation(order, range_list(0, places.size))
   claim every rewritten: [Line] {
     if is_rewriting(lines, places, order, rewritten) { result.are_best_for(rewritten) }

@@ -61,14 +61,16 @@ pub spec fn is_rewriting(lines: [Line], places: [Int], order: [Int], rewritten: 
     and every at in 0..lines.size { places.has(at) or rewritten.get(at) == lines[at] }
 }
 
-pub spec fn is_table_of(lines: [Line], weights: Weights) -> Bool {
+// The table has a row and a column for every line, at the line's own position.
+pub spec fn is_full_table(lines: [Line], weights: Weights) -> Bool {
   weights.points.size == lines.size and every second in 0..lines.size {
     every first in 0..second { weights.at(first, second) == between(lines, first, second) }
   }
 }
 
-// The table leaves out just some lines that are in no echo.
-pub spec fn is_table_at(lines: [Line], places: [Int], weights: Weights) -> Bool {
+// The table has a row and a column for just the lines at `places`, by their positions in that list.
+// The lines that it leaves out are in no echo.
+pub spec fn is_packed_table(lines: [Line], places: [Int], weights: Weights) -> Bool {
   has_every_echo(lines, places)
     and weights.points.size == places.size
     and every second in 0..places.size {
@@ -87,7 +89,7 @@ pub proof fn the_table_is_reordered(
   reordered: Weights,
 ) {
   require lines.size <= Size.max_items()
-  require is_table_of(lines, weights) and are_echoing(lines, places)
+  require is_full_table(lines, weights) and are_echoing(lines, places)
   require is_permutation(order, range_list(0, places.size))
   require is_rewriting(lines, places, order, rewritten)
   require reordered.points.size == order.size and every second in 0..order.size {
@@ -98,7 +100,7 @@ pub proof fn the_table_is_reordered(
     }
   }
 
-  claim is_table_at(rewritten, places, reordered)
+  claim is_packed_table(rewritten, places, reordered)
 
   prove every second in 0..places.size {
     every first in 0..second {
@@ -152,7 +154,7 @@ pub proof fn other_lines_change_no_score(
   points: Int,
 ) {
   require lines.size <= Size.max_items()
-  require is_table_at(lines, places, weights) and weights.is_best(shape, points)
+  require is_packed_table(lines, places, weights) and weights.is_best(shape, points)
   claim is_best(lines, shape, points)
 
   prove every pairs: [Pair] {
@@ -176,7 +178,7 @@ proof fn spreading_keeps_the_score(
   pairs: [Pair],
 ) {
   require lines.size <= Size.max_items() and pairs.size <= Size.max_items()
-  require is_table_at(lines, places, weights) and are_arranged(shape, pairs, places.size)
+  require is_packed_table(lines, places, weights) and are_arranged(shape, pairs, places.size)
   claim is_reached(lines, shape, weights.total(pairs))
 
   spec spread = pairs.map(pair => Pair { first: places[pair.first], second: places[pair.second] })
@@ -207,7 +209,7 @@ proof fn packing_keeps_the_score(
   pairs: [Pair],
 ) {
   require lines.size <= Size.max_items()
-  require is_table_at(lines, places, weights) and are_arranged(shape, pairs, lines.size)
+  require is_packed_table(lines, places, weights) and are_arranged(shape, pairs, lines.size)
   claim are_arranged(shape, packed(places, pairs), places.size)
   claim weights.total(packed(places, pairs)) == earned_by(lines, pairs)
   decreases pairs.size
