@@ -4,6 +4,7 @@
 // left or the right, so one layout serves both directions.
 import markup
 import ./directions { Direction }
+import ./tags
 import ./typeset
 
 pub data Point { x: Int, y: Int }
@@ -98,9 +99,8 @@ fn Drawing.caption_element(self, caption: Caption) -> Html {
     else => align
   }
 
-  // A tag holds no comma, so these pieces are the row's tags.
   shown: Text = if style is :tag | :listed_tags {
-    text.split_text(", ").map(tag => directions.keep_together(tag, direction)).join(", ")
+    tags.join(tags.split(text).map(tag => directions.keep_together(tag, direction)))
   } else {
     text
   }

@@ -10,6 +10,7 @@ import ./passage { Line, written }
 import ./phrases
 import ./reading { go_down, labeled, numbered, passage_rows, spoken }
 import ./study { Study }
+import ./tags
 
 const indent = 30
 const max_wording_width = 620
@@ -87,7 +88,7 @@ fn widest(style: Style, texts: [Text]) -> Int { texts.map(text => style.width(te
 
 fn wording_rows(wording: Str) -> List<Text> { Style.wording.wrap(wording, max_wording_width) }
 
-fn tag_rows(bracket: Echo) -> List<Text> { Style.tag.wrap(bracket.tags.join(", "), max_tags_width) }
+fn tag_rows(bracket: Echo) -> List<Text> { Style.tag.wrap(tags.join(bracket.tags), max_tags_width) }
 
 fn bracket_color(index: Size) -> Text { bracket_colors[index % bracket_colors.size] }
 

@@ -3,6 +3,7 @@ import ./echoes { Echo, Pair }
 import ./groups { Group, Lists }
 import ./numbers { Numbers }
 import ./study { Study }
+import ./tags
 
 // A group of echoes, as the sheet words it.
 pub data Row { tags: Text, points: Text, pairs: List<Text> }
@@ -33,9 +34,9 @@ pub fn Listing.new(name: Str, listed: [Group], numbers: Numbers) -> Listing {
 }
 
 fn Row.new(group: Group, numbers: Numbers) -> Row {
-  Group { tags, points, pairs } = group
+  Group { points, pairs, .. } = group
   Row {
-    tags: tags.join(", "),
+    tags: tags.join(group.tags),
     points: points.with_noun("point", "points") + if pairs.size > 1 { " each" } else { "" },
     pairs: pairs.map(pair => pair_text(pair, numbers)),
   }

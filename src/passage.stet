@@ -6,6 +6,9 @@
 //
 // Tags have a row of their own, so that no character in a line's wording has a special meaning.
 import unicode
+import ./characters { as_seen, is_invisible, is_mark, is_unprintable }
+import ./mistakes { Mistake }
+import ./tags
 
 pub type Line {
   // A label such as 12 or 9:6a. It plays no part in the order of the lines.
@@ -21,22 +24,6 @@ pub fn Line.new(number: Str, wording: Str) -> Line { Line { number, wording } }
 pub fn Line.add_tag(edit self, tag: Str) { @tags.push_unique(tag) }
 
 pub data Passage { title: Text?, lines: List<Line> }
-
-pub table Mistake | message: LogLine {
-  not_utf8        | "this isn't UTF-8 text"
-  unprintable     | "this has a control character, which an SVG file can't show"
-  soft_break      | "this has a soft line break (U+2028 or U+2029), so retype it as an ordinary one"
-  unknown_row     | "expected a numbered line, or a row that starts with tags:, title: or #"
-  no_wording      | "expected a space and the line's wording after its number"
-  joined_word     | "this number has two letters in a row, so put a space before the wording"
-  repeated_number | "an earlier line has the same number"
-  early_tags      | "tags: has to come after the numbered line that it describes"
-  stray_tags      | "tags: follows a commented-out line, so comment it out too or move the comment"
-  note_in_tags    | "a comment needs a row of its own, and a tag can hold # only straight before a digit"
-  cut_number      | "a tag can't hold a comma, so take out the one between digits, or put a space after it to make two tags"
-  cut_brackets    | "a tag can't hold a comma, even inside brackets"
-  second_title    | "the passage already has a title"
-}
 
 // `row` counts the rows of the file from 1.
 pub type ReadError = bad_row(row: Int, mistake: Mistake) | no_lines
@@ -119,43 +106,10 @@ fn Reader.add_tags(edit self, list: Str) {
 
   edit line = @passage.lines.last() else fail Mistake.early_tags
   if @is_line_commented_out { fail Mistake.stray_tags }
-  check_tags(list)
-  for part in unicode.split_where(list, c => is_comma(c)) {
-    tag = unicode.words(part).join(" ")
-    key = tag_key(tag)
-    if not key.is_empty() { line.add_tag(@spellings.get_or_insert(key, tag)) }
+  for tag in take tags.read(list) {
+    line.add_tag(@spellings.get_or_insert(tag.key, tag.spelling))
   }
 }
-
-// Refuses a list that would be read as other tags than the scholar meant.
-fn check_tags(list: Str) {
-  seen = as_seen(list).char_list()
-  for at, c in seen {
-    if c == '#' and not has_digit_at(seen, at + 1) { fail Mistake.note_in_tags }
-  }
-
-  for at, c in seen {
-    if is_comma(c) and has_digit_at(seen, at - 1) and has_digit_at(seen, at + 1) {
-      fail Mistake.cut_number
-    }
-  }
-
-  if encloses_comma(seen, '(', ')') or encloses_comma(seen, '[', ']') { fail Mistake.cut_brackets }
-}
-
-// A closing bracket's partner is the latest opening one that's still open, if there is one.
-fn encloses_comma(chars: [Char], opening: Char, closing: Char) -> Bool {
-  var openings = List<Int>(), latest_comma = -1
-  for at, c in chars {
-    if is_comma(c) { latest_comma = at }
-    if c == opening { openings.push(at) }
-    if c == closing and openings.pop() is some(start) and start < latest_comma { return true }
-  }
-
-  false
-}
-
-fn has_digit_at(chars: [Char], at: Int) -> Bool { chars.get(at) is some(c) and unicode.is_digit(c) }
 
 fn Reader.set_title(edit self, value: Str) {
   if @passage.title is not none { fail Mistake.second_title }
@@ -195,44 +149,6 @@ fn holds_word(number: Str) -> Bool {
       and unicode.is_letter(bare[at])
       and (unicode.script(bare[at - 1]), unicode.script(bare[at])) is not (:latin, :greek)
   }
-}
-
-// Two tags are the same if they look the same, but for case, the size of their spaces and whether
-// an apostrophe is straight or curly.
-fn tag_key(tag: Str) -> Text {
-  // Folding case would turn an iota subscript into the letter ι. No tag holds a comma, so one
-  // stands in for it.
-  spelled = unicode.nfd(as_seen(tag)).replace("\u{345}", ",").replace("\u{2019}", "'")
-  unicode.name_key(unicode.words(spelled).join(" "))
-}
-
-// Leaves out the characters that the scholar can't see, and how an accent was typed.
-fn as_seen(text: Str) -> Text {
-  var visible = ""
-  for c in text.chars {
-    if not unicode.is_default_ignorable(c) { visible.push_char(c) }
-  }
-
-  unicode.nfc(visible)
-}
-
-// The Latin comma, the Arabic one, and the two of Chinese and Japanese in all their forms: wide,
-// half-width, small and vertical.
-fn is_comma(c: Char) -> Bool {
-  c is ',' | '\u{60c}' | '\u{3001}' | '\u{ff0c}' | '\u{ff64}' | '\u{fe50}' | '\u{fe51}' | '\u{fe10}'
-    | '\u{fe11}'
-}
-
-fn is_invisible(c: Char) -> Bool { c.is_space() or unicode.is_default_ignorable(c) }
-
-// An accent, a vowel point or the like.
-fn is_mark(c: Char) -> Bool {
-  unicode.category(c) is :nonspacing_mark | :spacing_mark | :enclosing_mark
-}
-
-// XML can't hold these, and to drop or replace one would change the wording.
-fn is_unprintable(c: Char) -> Bool {
-  c != '\t' and c is '\u{0}'..='\u{1f}' | '\u{7f}'..='\u{9f}' | '\u{fffe}' | '\u{ffff}'
 }
 
 // The rest of this file says what lines a file has, for the claims.

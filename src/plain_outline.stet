@@ -7,6 +7,7 @@ import ./outline { Place }
 import ./passage { Line, Written, written }
 import ./phrases
 import ./study { Study }
+import ./tags
 
 const indent = "  "
 
@@ -100,7 +101,7 @@ fn pair_list(pairs: [Pair], lines: [Line]) -> Text {
   pairs.map(pair => "{lines[pair.first].number} & {lines[pair.second].number}").join(", ")
 }
 
-fn tag_list(tags: [Text]) -> Text { "[{tags.join(", ")}]" }
+fn tag_list(shared: [Text]) -> Text { "[{tags.join(shared)}]" }
 
 // The rest of this file says what an outline shows, for the claims.
 

@@ -14,6 +14,7 @@ import ./patterns { Arrangement }
 import ./phrases
 import ./reading { all_text, go_down, has_text, labeled, passage_rows, spell, spoken }
 import ./study { Study }
+import ./tags
 
 const margin = 40
 const min_content_width = 680
@@ -118,7 +119,7 @@ fn Page.add_lists(edit self, study: Study, listed: Lists, numbers: Numbers) {
   lone_tags = study.lone_tags()
   if not lone_tags.is_empty() {
     @add_paragraph(:heading, "Tags on only one line", ink)
-    @add_paragraph(:listed_tags, lone_tags.join(", "), ink)
+    @add_paragraph(:listed_tags, tags.join(lone_tags), ink)
     @y += 14
   }
 }
