@@ -80,7 +80,6 @@ fn left_out(study: Study) -> Text {
     }
 
     text.add("{tag_list(group.tags)} {pair_list(group.pairs, study.passage.lines)}\n")
-    prove every pair in group.pairs { names(text.bytes, study.passage.lines, pair) }
   }
 
   text
